@@ -1,0 +1,85 @@
+import ./samples { box, ring, solid }
+
+fn has_area(shapes: [Shape], area: F64) -> Bool { measure(shapes).area().is_near(area, 1e-9) }
+
+test "a hole isn't ink, whichever way it's drawn" {
+  hole = each(box(2, 2, 5, 6), box(2, 2, 5, 6).reversed())
+  expect has_area([Shape { outline: box(0, 0, 10, 10), holes: [hole] }], 88)
+}
+
+test "overlapping shapes count once" {
+  expect has_area([solid(box(0, 0, 4, 4)), solid(box(2, 2, 6, 6))], 28)
+  expect has_area([solid(box(0, 0, 4, 4)), solid(box(0, 0, 4, 4))], 16)
+}
+
+test "a later shape can fill part of a hole" {
+  frame = Shape { outline: box(0, 0, 10, 10), holes: [box(1, 1, 9, 9)] }
+  expect has_area([frame, solid(box(4, 4, 6, 6))], 40)
+}
+
+test "the halves of a bow tie don't cancel" {
+  expect has_area([solid(ring([(0, 0), (4, 4), (4, 0), (0, 4)]))], 8)
+}
+
+test "a line has no ink" {
+  expect has_area([solid(ring([(0, 0), (1, 1), (3, 3)]))], 0)
+  expect has_area([solid(ring([(0, 0), (0, 1), (0, 3)]))], 0)
+}
+
+// Drawings on a small lattice, so that edges often cross, touch and coincide.
+type Step = Int where 0 <= it <= 6
+type Corner = (Step, Step)
+data Polygon { first: [Corner; 4], more: [Corner?; 3] }
+data Sketch { outline: Polygon, hole: Polygon? }
+data Drawing { first: Sketch, more: [Sketch?; 2] }
+
+fn Polygon.ring(self) -> List<Point> {
+  corners = copy @first[..] + @more.filter_map(corner => corner)
+  corners.map(((x, y)) => Point { x: F64(x), y: F64(y) })
+}
+
+fn Drawing.shapes(self) -> List<Shape> {
+  ([@first] + @more.filter_map(sketch => sketch)).map(sketch => Shape {
+    outline: sketch.outline.ring(),
+    holes: if sketch.hole is some(hole) { [hole.ring()] } else { [] },
+  })
+}
+
+// The model. It uses horizontal lines, so that it shares no slices with the code: on each one, it
+// finds the stretches that are inked and left of `cut`, and merges them.
+fn scanned_area(shapes: [Shape], cut: F64) -> F64 {
+  lines = 600
+  spacing = 6 / F64(lines)
+  var area = 0.0
+  for line in 0..lines {
+    y = (F64(line) + 0.5) * spacing
+    var reached = 0.0
+    for (from, to) in shapes.flat_map(shape => stretches(shape, y)).sorted_by(pair => pair.0) {
+      area += max(min(to, cut) - max(from, reached), 0) * spacing
+      reached = max(reached, to)
+    }
+  }
+
+  area
+}
+
+fn stretches(shape: Shape, y: F64) -> List<(F64, F64)> {
+  var hits = List<F64>()
+  for corners in [shape.outline] + shape.holes {
+    for at, a in corners {
+      b = corners[(at + 1) % corners.size]
+      if (a.y < y) != (b.y < y) { hits.push(a.x + (b.x - a.x) * (y - a.y) / (b.y - a.y)) }
+    }
+  }
+
+  hits.sort_by(x => x)
+  List.filled_by(hits.size / 2, pair => (hits[2 * pair], hits[2 * pair + 1]))
+}
+
+// The model is inexact on a line near a crossing, by up to 0.00015 for each.
+const scan_error = 0.002
+
+test "the area matches a scan of the drawing" (drawing: Drawing) {
+  shapes = drawing.shapes()
+  expect (measure(shapes).area() - scanned_area(shapes, cut: 6)).abs() < scan_error
+}
