@@ -83,3 +83,30 @@ test "the area matches a scan of the drawing" (drawing: Drawing) {
   shapes = drawing.shapes()
   expect (measure(shapes).area() - scanned_area(shapes, cut: 6)).abs() < scan_error
 }
+
+test "a cut goes by area, and not by width" {
+  wedge = measure([solid(ring([(0, 0), (10, 0), (10, 10)]))])
+  expect wedge.cut(0.25).is_near(5, 1e-9)
+  expect wedge.cut(1).is_near(10, 1e-9)
+
+  // The left half holds 18 of 68.
+  frame = measure([Shape { outline: box(0, 0, 10, 10), holes: [box(1, 1, 5, 9)] }])
+  expect frame.cut(0.5).is_near(6.6, 1e-9)
+}
+
+test "a cut steps over the gap between two shapes" {
+  pair = measure([solid(box(0, 0, 2, 2)), solid(box(8, 0, 10, 2))])
+  expect 2 <= pair.cut(0.5) <= 8
+  expect pair.cut(0.75).is_near(9, 1e-9)
+}
+
+type Percent = Int where 1 <= it <= 100
+
+test "the ink left of a cut is the share that was asked for" (drawing: Drawing, percent: Percent) {
+  shapes = drawing.shapes()
+  profile = measure(shapes)
+  share = F64(percent) / 100
+  if profile.area() > 0 {
+    expect scanned_area(shapes, profile.cut(share)).is_near(share * profile.area(), scan_error)
+  }
+}
