@@ -1,0 +1,90 @@
+// An icon, scaled to the size at which it's drawn.
+import ./grid { Measure }
+import ./ink
+import ./shapes { Point, Ring, Shape }
+
+// Corners are rounded to this many decimal places of a pixel before they're measured, so that
+// what's measured is what's written.
+pub const places = 4
+
+// An area too small to see, as a share of the square that the icon fits in.
+const speck = 0.0001
+
+// The shapes are in pixels, from the top left corner of a box of this width and height.
+pub type Icon {
+  pub readonly shapes: List<Shape>,
+  pub readonly width: Measure,
+  pub readonly height: Measure,
+  profile: ink.Profile,
+}
+
+pub type Problem = no_ink | too_large | stray_hole(shape: Size)
+
+// Scales a drawing so that its longer side is `size` pixels.
+pub fn Icon.new(drawing: [Shape], size: Measure) -> Icon {
+  bounds = bounds_of(drawing)
+  extent = max(bounds.width, bounds.height)
+  if extent == 0 { fail Problem.no_ink }
+  if not extent.is_finite() { fail Problem.too_large }
+
+  scale = Scale { origin: bounds.top_left, extent, size }
+  shapes = drawing.map(shape => scale.shape(shape))
+  least_area = speck * F64(size * size)
+  for index, shape in shapes {
+    if stray_area(shape) > least_area { fail Problem.stray_hole(index) }
+  }
+
+  profile = ink.measure(shapes)
+  if profile.area() < least_area { fail Problem.no_ink }
+
+  Icon { shapes, width: scale.side(bounds.width), height: scale.side(bounds.height), profile }
+}
+
+// The part of an icon's box that a partial icon shows.
+pub data Window { x: F64, y: F64, width: F64, height: F64 }
+
+// The window that shows this share of the ink.
+pub fn Icon.window(self, share: F64) -> Window {
+  Window { x: 0, y: 0, width: @profile.cut(share), height: F64(@height) }
+}
+
+data Bounds { top_left: Point, width: F64, height: F64 }
+
+fn bounds_of(drawing: [Shape]) -> Bounds {
+  corners = drawing.flat_map(shape => shape.rings()).flat_map(ring => ring)
+  var low = corners.first() else fail Problem.no_ink
+  var high = low
+  for corner in corners {
+    low = Point { x: min(low.x, corner.x), y: min(low.y, corner.y) }
+    high = Point { x: max(high.x, corner.x), y: max(high.y, corner.y) }
+  }
+
+  Bounds { top_left: low, width: high.x - low.x, height: high.y - low.y }
+}
+
+// Takes `extent` of the drawing's own units to `size` pixels.
+data Scale { origin: Point, extent: F64, size: Measure }
+
+fn Scale.length(self, length: F64) -> F64 { (length / @extent * F64(@size)).round_to(places) }
+
+fn Scale.side(self, length: F64) -> Measure {
+  @length(length).ceil().to_int(1, @size)
+    else panic("an icon with ink is 1 to `size` pixels across")
+}
+
+fn Scale.ring(self, ring: Ring) -> Ring {
+  ring.map(corner => Point { x: @length(corner.x - @origin.x), y: @length(corner.y - @origin.y) })
+}
+
+fn Scale.shape(self, shape: Shape) -> Shape {
+  Shape { outline: @ring(shape.outline), holes: shape.holes.map(hole => @ring(hole)) }
+}
+
+// The area of holes that lie outside their outline or on one another. The even-odd rule would ink
+// it, so the shape has twice this much more ink than its outline less its holes.
+fn stray_area(shape: Shape) -> F64 {
+  expected = ring_area(shape.outline) - shape.holes.sum(hole => ring_area(hole))
+  (ink.measure([shape]).area() - expected) / 2
+}
+
+fn ring_area(ring: Ring) -> F64 { ink.measure([Shape { outline: ring }]).area() }

@@ -1,0 +1,44 @@
+import ./samples { box, ring, solid }
+
+test "an icon's longer side gets the size, wherever it was drawn" {
+  icon = Icon([solid(box(-500, 1000, -400, 1300))], 40)
+  expect (icon.width, icon.height) == (14, 40)
+  expect icon.shapes == [solid(box(0, 0, 13.3333, 40))]
+}
+
+test "a window shows its share of the ink" {
+  wedge = Icon([solid(ring([(0, 0), (1, 0), (1, 1)]))], 40)
+  expect wedge.window(0.25) == Window { x: 0, y: 0, width: 20, height: 40 }
+}
+
+test "a drawing with no ink is refused" {
+  expect Icon([], 40) fails :no_ink
+  expect Icon([solid(box(3, 3, 3, 3))], 40) fails :no_ink
+  expect Icon([solid(ring([(0, 0), (1, 3), (7, 21)]))], 40) fails :no_ink
+  expect Icon([Shape { outline: box(0, 0, 1, 1), holes: [box(0, 0, 1, 1)] }], 40) fails :no_ink
+}
+
+test "a hole may touch its outline, but not leave it or lie on another hole" {
+  wall = box(0, 0, 10, 10)
+  door = box(4, 5, 6, 10)
+  expect Icon([Shape { outline: wall, holes: [door] }], 40).width == 40
+
+  holes: List<Ring> = each([box(4, 5, 6, 11)], [door, box(5, 4, 8, 6)])
+  expect Icon([solid(wall), Shape { outline: wall, holes }], 40) fails :stray_hole(1)
+}
+
+expect Icon([solid(box(-1e308, 0, 1e308, 1))], 40) fails :too_large
+
+test "any drawing is refused, or lies in its box and can be cut" (
+  corners: List<(F64, F64)>,
+  size: Measure,
+) {
+  // The chart file's reader refuses coordinates that aren't finite.
+  outline = ring(corners.filter(((x, y)) => x.is_finite() and y.is_finite()))
+  icon = Icon([solid(outline)], size) catch _ { return }
+  for corner in icon.shapes[0].outline {
+    expect 0 <= corner.x <= F64(icon.width) and 0 <= corner.y <= F64(icon.height)
+  }
+
+  expect 0 < icon.window(0.5).width < F64(icon.width)
+}
