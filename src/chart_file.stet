@@ -1,0 +1,177 @@
+// Reads a chart file. Each line is a setting, as in "size: 32", or a row, as in "Leeds = 1,200".
+import unicode
+import ./amounts
+import ./charts { Chart, Color, Mistake, Row, Series, Style }
+import ./grid { Measure }
+import ./icons { Icon }
+import ./shapes { Point, Ring, Shape }
+
+type ChartSetting = title | note | width
+type SeriesSetting = outline | hole | counts | color | size | block | lines
+
+// Series that name no color take these in turn.
+const palette: List<Color> = ["#c8452d", "#1f6f8b", "#3b7a45", "#b9801a", "#6b4c8a"]
+
+pub fn parse(text: Str) -> Chart {
+  var reader = Reader {}
+  lines = text.trim_prefix("\u{feff}").lines()
+  for index, padded in lines {
+    line = unicode.trim(padded)
+    if not line.is_empty() and not line.starts_with("//") { reader.add(line, index + 1) }
+  }
+
+  reader.finish_series()
+  if reader.chart.series.is_empty() {
+    fail Mistake { line: max(lines.size, 1), message: "the file ends with no `series:` line" }
+  }
+
+  reader.chart
+}
+
+// `given` has the settings of the chart or series that's being read, so that none is set twice.
+type Reader { chart: Chart = Chart {}, draft: Draft? = none, given: Set<Text> = Set() }
+
+// The text after a setting's colon or a row's equals sign.
+data Value { text: Str, line: Int }
+
+fn Reader.add(edit self, text: Str, line: Int) {
+  (name, rest) = text.cut(':')
+  if rest is some(after) {
+    value = Value { text: unicode.trim(after), line }
+    if name == "series" { return @start_series(value) }
+    if ChartSetting.from_name(name) is some(setting) { return @set_chart(setting, value) }
+    if SeriesSetting.from_name(name) is some(setting) { return @set_series(setting, value) }
+  }
+
+  (label, some(number)) = text.cut_last('=') else {
+    message = if rest is none {
+      "expected `setting: value` or `label = number`"
+    } else {
+      "there's no setting called `{name}`"
+    }
+
+    fail Mistake { line, message }
+  }
+
+  edit draft = @draft else fail Mistake { line, message: "a row needs a `series:` line above it" }
+  value = Value { text: unicode.trim(number), line }
+  draft.rows.push(Row { label: unicode.trim(label), value: value.amount() })
+}
+
+fn Reader.mark_given(edit self, name: Str, value: Value) {
+  if @given.has(name) { fail value.mistake("`{name}` is set twice") }
+  @given.add(name)
+}
+
+fn Reader.set_chart(edit self, setting: ChartSetting, value: Value) {
+  if @draft is not none {
+    fail value.mistake("`{setting.name}` belongs above the first series")
+  }
+
+  @mark_given(setting.name, value)
+
+  match setting {
+    :title => @chart.title = value.text
+    :note => @chart.note = value.text
+    :width => @chart.width = value.measure()
+  }
+}
+
+fn Reader.set_series(edit self, setting: SeriesSetting, value: Value) {
+  if setting is not :outline | :hole { @mark_given(setting.name, value) }
+  edit draft = @draft else fail value.mistake("`{setting.name}` needs a `series:` line above it")
+  draft.set(setting, value)
+}
+
+fn Reader.start_series(edit self, name: Value) {
+  @finish_series()
+  @given.clear()
+  style = Style { color: palette[@chart.series.size % palette.size] }
+  @draft = Draft { line: name.line, name: name.text, style }
+}
+
+fn Reader.finish_series(edit self) {
+  if @draft.take() is some(draft) { @chart.series.push(draft.finish()) }
+}
+
+// A series that's still being read. `shape_lines` has the line of each shape's outline.
+type Draft {
+  line: Int,
+  name: Text,
+  style: Style,
+  size: Measure = 36,
+  shapes: List<Shape> = [],
+  shape_lines: List<Int> = [],
+  rows: List<Row> = [],
+}
+
+fn Draft.set(edit self, setting: SeriesSetting, value: Value) {
+  match setting {
+    :outline => {
+      @shapes.push(Shape { outline: value.ring() })
+      @shape_lines.push(value.line)
+    }
+    :hole => {
+      edit shape = @shapes.last() else fail value.mistake("a hole needs an `outline:` above it")
+      shape.holes.push(value.ring())
+    }
+    :counts => @style.counts = value.text
+    :color => @style.color = value.color()
+    :size => @size = value.measure()
+    :block => @style.block = value.measure()
+    :lines => @style.lines = value.measure()
+  }
+}
+
+fn Draft.finish(self) -> Series {
+  if @shapes.is_empty() {
+    fail Mistake { line: @line, message: "this series has no `outline:`" }
+  }
+
+  if @rows.is_empty() {
+    fail Mistake { line: @line, message: "this series has no rows" }
+  }
+
+  icon = Icon(@shapes, @size) catch problem {
+    fail match problem {
+      :no_ink => Mistake { line: @shape_lines[0], message: "this icon has too little ink to see" }
+      :too_large => Mistake { line: @shape_lines[0], message: "this icon is too large to measure" }
+      :stray_hole(shape) => Mistake {
+        line: @shape_lines[shape],
+        message: "a hole of this outline reaches outside it, or overlaps another hole",
+      }
+    }
+  }
+
+  Series { line: @line, name: @name, icon, style: @style, rows: @rows }
+}
+
+fn Value.mistake(self, message: Str) -> Mistake { Mistake { line: @line, message } }
+
+fn Value.amount(self) -> amounts.Amount {
+  amounts.parse(@text) catch problem { fail @mistake(problem.message) }
+}
+
+fn Value.measure(self) -> Measure {
+  if @text.to_int() is some(number) and Measure.of(number) is some(measure) { return measure }
+  fail @mistake("expected a whole number from 1 to 10000")
+}
+
+fn Value.color(self) -> Color {
+  Color.of(@text) else fail @mistake("expected a color such as #c8452d")
+}
+
+// Reads corners as SVG's `points` has them, with commas or spaces between the numbers.
+fn Value.ring(self) -> Ring {
+  var numbers = List<F64>()
+  for word in @text.replace(",", " ").words() {
+    number = word.to_float() else fail @mistake("`{word}` isn't a coordinate")
+    if not number.is_finite() { fail @mistake("`{word}` isn't a coordinate") }
+    numbers.push(number)
+  }
+
+  if numbers.size % 2 == 1 { fail @mistake("a corner has an x but no y") }
+  if numbers.size < 6 { fail @mistake("a polygon needs at least three corners") }
+
+  List.filled_by(numbers.size / 2, at => Point { x: numbers[2 * at], y: numbers[2 * at + 1] })
+}

@@ -1,0 +1,78 @@
+const start = "series: Homes\noutline: 0,0 4,0 4,2 0,2\n"
+
+test "every setting is read" {
+  chart = parse("""
+    // Any line may be indented.
+    title: Homes: built = sold
+    note: From the census
+    width: 600
+
+    series: New homes
+      counts: homes
+      color: #A0c
+      size: 20
+      block: 10
+      lines: 3
+      outline: 0,0 4,0 4,2 0,2
+      hole: 1 0.5, 2 0.5, 2 1e0
+      #1 Ward: east = 1,200.5
+      a=b=3
+    """)
+  expect (chart.title, chart.note, chart.width) == ("Homes: built = sold", "From the census", 600)
+
+  [series] = chart.series else panic("there's one series")
+  expect series.name == "New homes"
+  expect series.style == Style { color: "#A0c", counts: "homes", block: 10, lines: 3 }
+  expect (series.icon.width, series.icon.height) == (20, 10)
+  expect series.icon.shapes[0].holes[0][2] == Point { x: 10, y: 5 }
+  expect series.rows.map(row => "{row.label}/{amounts.format(row.value)}")
+    == ["#1 Ward: east/1,200.5", "a=b/3"]
+}
+
+test "each series starts afresh" {
+  chart = parse("{start}size: 8\nblock: 2\na = 1\n{start}size: 12\nb = 2")
+  expect chart.series.map(series => series.icon.width) == [8, 12]
+  expect chart.series.map(series => series.style.block) == [2, 5]
+  expect chart.series[0].style.color != chart.series[1].style.color
+}
+
+test "a file from Windows is read" {
+  expect parse("\u{feff}{start}a = 1\n".replace("\n", "\r\n")).series.size == 1
+}
+
+fn complaint(text: Str) -> Text {
+  _ = parse(text) catch mistake { return "{mistake.line}: {mistake.message}" }
+  "no complaint"
+}
+
+test "a line that's out of place is reported" {
+  expect complaint("") == "1: the file ends with no `series:` line"
+  expect complaint("a = 1") == "1: a row needs a `series:` line above it"
+  expect complaint("size: 9") == "1: `size` needs a `series:` line above it"
+  expect complaint("{start}width: 9") == "3: `width` belongs above the first series"
+  expect complaint("{start}size: 9\nsize: 9") == "4: `size` is set twice"
+  expect complaint("{start}colour: #000") == "3: there's no setting called `colour`"
+  expect complaint("{start}Leeds 12") == "3: expected `setting: value` or `label = number`"
+  expect complaint("series:\nhole: 0,0 1,0 1,1") == "2: a hole needs an `outline:` above it"
+}
+
+test "a bad value is reported" {
+  expect complaint("{start}a = -1") == "3: icons can't show a negative number"
+  expect complaint("{start}a =") == "3: expected a number such as 1200, 1,200 or 0.75"
+  expect complaint("{start}block: 0") == "3: expected a whole number from 1 to 10000"
+  expect complaint("{start}color: url(#a)") == "3: expected a color such as #c8452d"
+  expect complaint("{start}hole: 0,0 1,1") == "3: a polygon needs at least three corners"
+  expect complaint("{start}hole: 0,0 1,1 2") == "3: a corner has an x but no y"
+
+  word = each("L", "NaN", "inf", "1e999")
+  expect complaint("{start}hole: 0,0 1,1 2,{word}") == "3: `{word}` isn't a coordinate"
+}
+
+test "a series that can't be drawn is reported" {
+  expect complaint("\n{start}") == "2: this series has no rows"
+  expect complaint("series:\na = 1") == "1: this series has no `outline:`"
+  expect complaint("series:\noutline: 0,0 1,1 2,2\na = 1")
+    == "2: this icon has too little ink to see"
+  expect complaint("{start}outline: 0,0 1,0 1,1\nhole: 2,0 3,0 3,1\na = 1")
+    == "3: a hole of this outline reaches outside it, or overlaps another hole"
+}

@@ -1,0 +1,33 @@
+// What the designer asks for.
+import ./amounts { Amount }
+import ./grid { Measure }
+import ./icons { Icon }
+
+pub data Chart {
+  title: Text = "",
+  note: Text = "",
+  width: Measure = 800,
+  series: List<Series> = [],
+}
+
+// Rows that share an icon and a unit. `line` is where it starts in the chart file.
+pub data Series { line: Int, name: Text, icon: Icon, style: Style, rows: List<Row> }
+
+pub data Style {
+  color: Color,
+  counts: Text = "",   // what the key calls the things that are counted
+  block: Measure = 5,  // icons in a block
+  lines: Measure = 2,  // the most lines that a row may take
+}
+
+pub data Row { label: Text, value: Amount }
+
+pub type Color = Text where is_color(it)
+
+fn is_color(text: Str) -> Bool {
+  digits = text.strip_prefix("#") else return false
+  digits.size is 3 | 6 and digits.bytes.all(digit => digit.to_digit(16) is not none)
+}
+
+// Something in the chart file that the designer has to mend.
+pub data Mistake { line: Int, message: Text }
