@@ -1,0 +1,87 @@
+// Turns a series into rows of placed icons.
+import ./amounts { Amount }
+import ./charts { Mistake, Series }
+import ./grid { Grid, Measure, Pattern, Place, icons_keep_to_their_lines }
+import ./units { Unit }
+
+// One icon, and how much it stands for. It's whole if that's the unit.
+pub data Figure { place: Place, amount: Amount }
+
+// `rows` has the figures for each of the series' rows.
+pub data Panel { grid: Grid, unit: Unit, rows: List<List<Figure>> }
+
+// Lays out a series whose icons have `width` pixels of the page.
+pub fn arrange(series: Series, width: Int) -> Panel {
+  require width <= 10_000
+  claim fails == (width < pattern_of(series).block_width())
+  claim if succeeds {
+    units.is_round(result.unit) and result.rows.size == series.rows.size
+  }
+
+  claim if succeeds {
+    every at, row in series.rows { shows(result.rows[at], row.value, result.unit) }
+  }
+
+  // No icon leaves the room that the series has.
+  claim if succeeds {
+    every row in result.rows {
+      every figure in row {
+        0 <= figure.place.x
+          and figure.place.x + series.icon.width <= width
+          and figure.place.y + series.icon.height <= result.grid.height(series.style.lines)
+      }
+    }
+  }
+
+  pattern = pattern_of(series)
+  grid = Grid.within(width, pattern) else fail Mistake {
+    line: series.line,
+    message: "a block of these icons is {pattern.block_width()} pixels wide, and doesn't fit: "
+      + "lower `size` or `block`, or raise `width`",
+  }
+
+  capacity = series.style.lines * grid.icons_per_line()
+  unit = units.choose(series.rows.map(row => row.value), capacity)
+  Panel {
+    grid,
+    unit,
+    rows: series.rows.map(row => figures(row.value, unit, grid, series.style.lines)),
+  }
+}
+
+fn pattern_of(series: Series) -> Pattern {
+  Pattern {
+    icon_width: series.icon.width,
+    icon_height: series.icon.height,
+    block: series.style.block,
+  }
+}
+
+// The row has value / unit whole icons, rounded down, and then one for what's left over, if any.
+spec fn shows(row: [Figure], value: Int, unit: Unit) -> Bool {
+  row.size == value / unit + Int(value % unit > 0) and every at, figure in row {
+    figure.amount == if at < value / unit { unit } else { value % unit }
+  }
+}
+
+fn figures(value: Amount, unit: Unit, grid: Grid, lines: Measure) -> List<Figure> {
+  proved require value <= unit * (lines * grid.icons_per_line())
+  claim shows(result, value, unit)
+  claim every at, figure in result { figure.place == grid.place(at) }
+  claim every figure in result {
+    figure.place.y + grid.pattern.icon_height <= grid.height(lines)
+  }
+
+  tally = units.tally(value, unit)
+  count = tally.whole + Int(tally.left_over > 0)
+  prove count <= lines * grid.icons_per_line()
+
+  var row = List<Figure>()
+  for at in 0..count {
+    proof icons_keep_to_their_lines(grid, at, lines)
+    amount = if at < tally.whole { unit } else { tally.left_over }
+    row.push(Figure { place: grid.place(at), amount })
+  }
+
+  row
+}
