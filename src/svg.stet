@@ -1,0 +1,57 @@
+// Writes the parts of an SVG file.
+import markup
+import ./charts { Color }
+import ./grid { Place }
+import ./icons { Icon, Window }
+import ./shapes { Ring }
+
+// What's been cut from a partial icon is shown in this color, so that it reads as a part.
+const ghost_color = "#e3e1dc"
+
+pub fn document(width: Int, height: Int, parts: [Html]) -> Text {
+  file: Html = """
+    <svg xmlns="http://www.w3.org/2000/svg" xmlns:xlink="http://www.w3.org/1999/xlink" width="{width}" height="{height}" viewBox="0 0 {width} {height}">
+    <rect width="{width}" height="{height}" fill="#fff"/>
+    {Html.join(parts)}</svg>
+
+    """
+  file.xml()
+}
+
+// A series' icon. It's defined once, and each copy is only moved, so they're all the same size.
+pub data Stamp { number: Int, icon: read Icon, color: Color }
+
+pub fn Stamp.definition(self) -> Html {
+  var paths = List<Html>()
+  for shape in @icon.shapes {
+    paths.push("<path d=\"{shape.rings().map(ring => path_data(ring)).join(" ")}\"/>\n")
+  }
+
+  "<defs><g id=\"icon-{@number}\" fill-rule=\"evenodd\">\n{paths}</g></defs>\n"
+}
+
+pub fn Stamp.whole(self, at: Place) -> Html {
+  """
+    <use xlink:href="#icon-{@number}" x="{at.x}" y="{at.y}" fill="{@color}"/>
+
+    """
+}
+
+// No two icons share a place, so the place names the clipping path.
+pub fn Stamp.partial(self, at: Place, window: Window) -> Html {
+  """
+    <g transform="translate({at.x} {at.y})">
+      <clipPath id="cut-{at.x}-{at.y}"><rect x="{pixels(window.x)}" y="{pixels(window.y)}" width="{pixels(window.width)}" height="{pixels(window.height)}"/></clipPath>
+      <use xlink:href="#icon-{@number}" fill="{ghost_color}"/>
+      <use xlink:href="#icon-{@number}" fill="{@color}" clip-path="url(#cut-{at.x}-{at.y})"/>
+    </g>
+
+    """
+}
+
+fn path_data(ring: Ring) -> Text {
+  "M{ring.map(corner => "{pixels(corner.x)},{pixels(corner.y)}").join(" L")} Z"
+}
+
+// A cut gets more places than a corner, so that it's still accurate in a thin icon.
+fn pixels(length: F64) -> Text { length.to_fixed(icons.places + 2).without_trailing_zeros() }
