@@ -3,6 +3,7 @@ import markup
 import ./charts { Color }
 import ./grid { Place }
 import ./icons { Icon, Window }
+import ./lettering { Font }
 import ./shapes { Ring }
 
 // What's been cut from a partial icon is shown in this color, so that it reads as a part.
@@ -10,12 +11,22 @@ const ghost_color = "#e3e1dc"
 
 pub fn document(width: Int, height: Int, parts: [Html]) -> Text {
   file: Html = """
-    <svg xmlns="http://www.w3.org/2000/svg" xmlns:xlink="http://www.w3.org/1999/xlink" width="{width}" height="{height}" viewBox="0 0 {width} {height}">
+    <svg xmlns="http://www.w3.org/2000/svg" xmlns:xlink="http://www.w3.org/1999/xlink" width="{width}" height="{height}" viewBox="0 0 {width} {height}" font-family="Helvetica, Arial, sans-serif">
     <rect width="{width}" height="{height}" fill="#fff"/>
     {Html.join(parts)}</svg>
 
     """
   file.xml()
+}
+
+// One line of text, in a box whose top left corner is `at`.
+pub fn text(line: Str, font: Font, at: Place) -> Html {
+  baseline = at.y + font.line_height / 2 + font.size * 35 / 100
+  weight = if font.is_bold { "bold" } else { "normal" }
+  """
+    <text x="{at.x}" y="{baseline}" font-size="{font.size}" font-weight="{weight}" fill="{font.color}">{line}</text>
+
+    """
 }
 
 // A series' icon. It's defined once, and each copy is only moved, so they're all the same size.

@@ -1,0 +1,50 @@
+// Estimates the room that text takes. The viewer supplies the font, so the widths are those of
+// Helvetica and Arial, rounded up.
+import unicode
+import unicode/wrapping
+
+pub table Font | size: Int | line_height: Int | is_bold: Bool | color: Str {
+  title        | 28        | 34               | true          | "#22201d"
+  heading      | 18        | 24               | true          | "#22201d"
+  label        | 14        | 17               | false         | "#22201d"
+  small        | 12        | 16               | false         | "#6b665e"
+}
+
+// In pixels, rounded up.
+pub fn Font.width(self, text: Str) -> Int {
+  thousandths = unicode.graphemes(text).list().sum(letter => advance(letter))
+  percent = if @is_bold { 110 } else { 100 }
+  (thousandths * @size * percent).ceil_div(100_000)
+}
+
+// A letter's width, in thousandths of the font's size.
+fn advance(letter: Str) -> Int {
+  match letter[0] {
+    ' ' | 'i' | 'j' | 'l' | 'I' | '.' | ',' | ':' | ';' | '\'' | '!' => 280
+    'f' | 'r' | 't' | '(' | ')' | '-' | '/' => 360
+    'm' | 'w' | 'M' | 'W' | '@' | '%' => 1020
+    'a'..='z' | '0'..='9' => 560
+    0..=127 => 780
+    else => if unicode.display_width(letter) > 1 or letter.size > 2 { 1250 } else { 780 }
+  }
+}
+
+// Breaks text into lines at its spaces, and inside any word that's too long for a line.
+pub fn Font.wrap(self, text: Str, room: Int) -> List<Text> {
+  if text.is_empty() { return [] }
+  if @width(text) <= room { return [text] }
+
+  wrapping
+    .at_spaces(text, F64(room), word => F64(@width(word)))
+    .flat_map(line => @break_anywhere(line, room))
+}
+
+fn Font.break_anywhere(self, text: Str, room: Int) -> List<Text> {
+  var lines = List<Text>(), line = ""
+  for letter in unicode.graphemes(text) {
+    if not line.is_empty() and @width(line + letter) > room { lines.push(replace(edit line, "")) }
+    line.add(letter)
+  }
+
+  lines + [line]
+}
