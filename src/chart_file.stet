@@ -7,7 +7,7 @@ import ./icons { Icon }
 import ./shapes { Point, Ring, Shape }
 
 type ChartSetting = title | note | width
-type SeriesSetting = outline | hole | counts | color | size | block | lines
+type SeriesSetting = outline | hole | counts | singular | color | size | block | lines
 
 // Series that name no color take these in turn.
 const palette: List<Color> = ["#c8452d", "#1f6f8b", "#3b7a45", "#b9801a", "#6b4c8a"]
@@ -116,6 +116,7 @@ fn Draft.set(edit self, setting: SeriesSetting, value: Value) {
       shape.holes.push(value.ring())
     }
     :counts => @style.counts = value.text
+    :singular => @style.singular = value.text
     :color => @style.color = value.color()
     :size => @size = value.measure()
     :block => @style.block = value.measure()

@@ -15,9 +15,10 @@ pub data Series { line: Int, name: Text, icon: Icon, style: Style, rows: List<Ro
 
 pub data Style {
   color: Color,
-  counts: Text = "",   // what the key calls the things that are counted
-  block: Measure = 5,  // icons in a block
-  lines: Measure = 2,  // the most lines that a row may take
+  counts: Text = "",       // what the key calls the things that are counted
+  singular: Text? = none,  // what it calls just one of them
+  block: Measure = 5,      // icons in a block
+  lines: Measure = 2,      // the most lines that a row may take
 }
 
 pub data Row { label: Text, value: Amount }

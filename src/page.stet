@@ -1,7 +1,7 @@
 // Lays a chart out on its page, from top to bottom.
 import markup
 import ./amounts { Amount }
-import ./charts { Chart, Row, Series }
+import ./charts { Chart, Row, Series, Style }
 import ./grid { Place }
 import ./lettering { Font }
 import ./panels { Figure, Panel }
@@ -13,6 +13,7 @@ const margin = 32
 const label_gap = 20
 const row_gap = 16
 const section_gap = 28
+const key_gap = 8  // between a key's icon and its words
 
 // Returns the SVG file.
 pub fn draw(chart: Chart) -> Text {
@@ -75,27 +76,80 @@ fn Page.add_series(edit self, series: Series, number: Int) {
     @y += row_gap
     @add_row(row, panel.rows[index], panel.unit, stamp)
   }
+
+  @y += row_gap
+  @add_key(panel, series.style, stamp)
 }
 
-// The label and value are centered on the first line of icons, whichever is taller.
+// The label and value go beside the first line of icons.
 fn Page.add_row(edit self, row: Row, figures: [Figure], unit: Unit, stamp: Stamp) {
   label = Font.label.wrap(row.label, @label_width)
   text_height = label.size * Font.label.line_height + Font.small.line_height
-  band = max(text_height, stamp.icon.height)
+  band = Band { top: @y, text_height, icon_height: stamp.icon.height }
 
-  icons_top = @y + (band - stamp.icon.height) / 2
-  var bottom = @y + band
+  var bottom = band.bottom()
   for figure in figures {
-    at = Place { x: @icons_left() + figure.place.x, y: icons_top + figure.place.y }
+    at = Place { x: @icons_left() + figure.place.x, y: band.icon_top() + figure.place.y }
     @parts.push(icon_for(figure.amount, unit, stamp, at))
     bottom = max(bottom, at.y + stamp.icon.height)
   }
 
-  @y += (band - text_height) / 2
+  @y = band.text_top()
   @add_lines(label, :label, margin)
   @add_lines([amounts.format(row.value)], :small, margin)
   @y = bottom
 }
+
+// The key's entries go side by side if there's room, and otherwise one below the other.
+fn Page.add_key(edit self, panel: Panel, style: Style, stamp: Stamp) {
+  @parts.push(svg.rule(margin, @right, @y))
+  @y += row_gap
+
+  var left = margin, top = @y
+  for amount in key_amounts(panel) {
+    words = key_words(amount, style)
+    width = stamp.icon.width + key_gap + Font.label.width(words)
+    if left > margin and left + width > @right {
+      left = margin
+      top = @y + key_gap
+    }
+
+    words_left = left + stamp.icon.width + key_gap
+    lines = Font.label.wrap(words, @right - words_left)
+    band = Band {
+      top,
+      text_height: lines.size * Font.label.line_height,
+      icon_height: stamp.icon.height,
+    }
+
+    bottom = max(@y, band.bottom())
+    @parts.push(icon_for(amount, panel.unit, stamp, Place { x: left, y: band.icon_top() }))
+    @y = band.text_top()
+    @add_lines(lines, :label, words_left)
+    @y = bottom
+    left += width + section_gap
+  }
+}
+
+// If a series has partial icons, its key shows a half too, since half the ink isn't always half
+// the width.
+fn key_amounts(panel: Panel) -> List<Amount> {
+  has_partial = panel.rows.any(row => row.any(figure => figure.amount < panel.unit))
+  if has_partial and panel.unit % 2 == 0 { [panel.unit, panel.unit / 2] } else { [panel.unit] }
+}
+
+fn key_words(amount: Amount, style: Style) -> Text {
+  noun = if amount == amounts.one { style.singular else style.counts } else { style.counts }
+  "= {amounts.format(amount)} {noun}".trim_end()
+}
+
+// Text beside an icon, with the shorter centered on the taller.
+data Band { top: Int, text_height: Int, icon_height: Int }
+
+fn Band.height(self) -> Int { max(@text_height, @icon_height) }
+fn Band.bottom(self) -> Int { @top + @height() }
+fn Band.text_top(self) -> Int { @top + (@height() - @text_height) / 2 }
+fn Band.icon_top(self) -> Int { @top + (@height() - @icon_height) / 2 }
 
 fn icon_for(amount: Amount, unit: Unit, stamp: Stamp, at: Place) -> Html {
   if amount == unit { return stamp.whole(at) }

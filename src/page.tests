@@ -7,7 +7,7 @@ fn picture(text: Str) -> Text { draw(chart_file.parse(text)) }
 test "a quarter of a wedge is cut at half its width" {
   drawn = picture("{wedges}Leeds = 925")
   expect drawn.contains(`<path d="M0,0 L40,0 L40,40 Z"/>`)
-  expect drawn.count(`fill="#123"/>`) == 9
+  expect drawn.count(`fill="#123"/>`) == 9 + 1  // The last is in the key.
   expect drawn.contains(`<rect x="0" y="0" width="20" height="40"/>`)
 }
 
@@ -24,5 +24,19 @@ test "the title, names, values and note are written, and escaped" {
 test "a long label wraps, and leaves the icons their room" {
   drawn = picture("{wedges}{"word ".repeat(40)}= 925")
   expect drawn.count(">word word word") == 10
-  expect drawn.count(`fill="#123"/>`) == 9
+  expect drawn.count(`fill="#123"/>`) == 9 + 1  // The last is in the key.
+}
+
+test "the key gives the unit, and half of it if an icon is cut" {
+  even = picture("{wedges}counts: homes\nLeeds = 900")
+  expect even.contains(">= 100 homes</text>") and not even.contains("= 50")
+
+  cut = picture("{wedges}counts: homes\nLeeds = 925")
+  expect cut.contains(">= 100 homes</text>") and cut.contains(">= 50 homes</text>")
+  expect cut.contains(`width="28.284271"`)  // Half a wedge is 40 / √2 pixels wide.
+}
+
+test "the key has a word for just one, and can do without any" {
+  expect picture("{wedges}counts: people\nsingular: person\nLeeds = 3").contains(">= 1 person<")
+  expect picture("{wedges}Leeds = 3").contains(">= 1<")
 }

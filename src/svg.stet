@@ -29,6 +29,14 @@ pub fn text(line: Str, font: Font, at: Place) -> Html {
     """
 }
 
+// A faint horizontal line.
+pub fn rule(left: Int, right: Int, y: Int) -> Html {
+  """
+    <rect x="{left}" y="{y}" width="{right - left}" height="1" fill="#cfccc5"/>
+
+    """
+}
+
 // A series' icon. It's defined once, and each copy is only moved, so they're all the same size.
 pub data Stamp { number: Int, icon: read Icon, color: Color }
 
