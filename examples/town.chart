@@ -16,6 +16,7 @@ series: Bottles recycled
   counts: bottles
   size: 44
   block: 10
+  fill: up
   outline: 13,0 25,0 25,6 24,6 25,24 34,35 38,45 38,96 34,100 4,100 0,96 0,45 4,35 13,24 14,6 13,6
   hole: 7,54 31,54 31,78 7,78
 

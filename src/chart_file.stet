@@ -3,11 +3,11 @@ import unicode
 import ./amounts
 import ./charts { Chart, Color, Mistake, Row, Series, Style }
 import ./grid { Measure }
-import ./icons { Icon }
+import ./icons { Fill, Icon }
 import ./shapes { Point, Ring, Shape }
 
 type ChartSetting = title | note | width
-type SeriesSetting = outline | hole | counts | singular | color | size | block | lines
+type SeriesSetting = outline | hole | fill | counts | singular | color | size | block | lines
 
 // Series that name no color take these in turn.
 const palette: List<Color> = ["#c8452d", "#1f6f8b", "#3b7a45", "#b9801a", "#6b4c8a"]
@@ -100,6 +100,7 @@ type Draft {
   name: Text,
   style: Style,
   size: Measure = 36,
+  fill: Fill = :right,
   shapes: List<Shape> = [],
   shape_lines: List<Int> = [],
   rows: List<Row> = [],
@@ -115,6 +116,7 @@ fn Draft.set(edit self, setting: SeriesSetting, value: Value) {
       edit shape = @shapes.last() else fail value.mistake("a hole needs an `outline:` above it")
       shape.holes.push(value.ring())
     }
+    :fill => @fill = Fill.from_name(value.text) else fail value.mistake("expected `right` or `up`")
     :counts => @style.counts = value.text
     :singular => @style.singular = value.text
     :color => @style.color = value.color()
@@ -133,7 +135,7 @@ fn Draft.finish(self) -> Series {
     fail Mistake { line: @line, message: "this series has no rows" }
   }
 
-  icon = Icon(@shapes, @size) catch problem {
+  icon = Icon(@shapes, @size, @fill) catch problem {
     fail match problem {
       :no_ink => Mistake { line: @shape_lines[0], message: "this icon has too little ink to see" }
       :too_large => Mistake { line: @shape_lines[0], message: "this icon is too large to measure" }

@@ -59,6 +59,7 @@ test "a line that's out of place is reported" {
 test "a bad value is reported" {
   expect complaint("{start}a = -1") == "3: icons can't show a negative number"
   expect complaint("{start}a =") == "3: expected a number such as 1200, 1,200 or 0.75"
+  expect complaint("{start}fill: down") == "3: expected `right` or `up`"
   expect complaint("{start}block: 0") == "3: expected a whole number from 1 to 10000"
   expect complaint("{start}color: url(#a)") == "3: expected a color such as #c8452d"
   expect complaint("{start}hole: 0,0 1,1") == "3: a polygon needs at least three corners"

@@ -10,34 +10,45 @@ pub const places = 4
 // An area too small to see, as a share of the square that the icon fits in.
 const speck = 0.0001
 
+// The way that ink grows in a partial icon: from its left side, or from its bottom as in a bottle.
+pub type Fill = right | up
+
 // The shapes are in pixels, from the top left corner of a box of this width and height.
 pub type Icon {
   pub readonly shapes: List<Shape>,
   pub readonly width: Measure,
   pub readonly height: Measure,
-  profile: ink.Profile,
+  fill: Fill,
+  profile: ink.Profile,  // measured in the direction of `fill`
 }
 
 pub type Problem = no_ink | too_large | stray_hole(shape: Size)
 
 // Scales a drawing so that its longer side is `size` pixels.
-pub fn Icon.new(drawing: [Shape], size: Measure) -> Icon {
+pub fn Icon.new(drawing: [Shape], size: Measure, fill: Fill = :right) -> Icon {
   bounds = bounds_of(drawing)
   extent = max(bounds.width, bounds.height)
   if extent == 0 { fail Problem.no_ink }
   if not extent.is_finite() { fail Problem.too_large }
 
   scale = Scale { origin: bounds.top_left, extent, size }
-  shapes = drawing.map(shape => scale.shape(shape))
+  shapes = drawing.map(shape => shape.moved(corner => scale.point(corner)))
   least_area = speck * F64(size * size)
   for index, shape in shapes {
     if stray_area(shape) > least_area { fail Problem.stray_hole(index) }
   }
 
-  profile = ink.measure(shapes)
+  profile = match fill {
+    :right => ink.measure(shapes)
+    :up => ink.measure(shapes.map(shape => shape.moved(corner => Point {
+      x: -corner.y,
+      y: corner.x,
+    })))
+  }
+
   if profile.area() < least_area { fail Problem.no_ink }
 
-  Icon { shapes, width: scale.side(bounds.width), height: scale.side(bounds.height), profile }
+  Icon { shapes, width: scale.side(bounds.width), height: scale.side(bounds.height), fill, profile }
 }
 
 // The part of an icon's box that a partial icon shows.
@@ -45,7 +56,11 @@ pub data Window { x: F64, y: F64, width: F64, height: F64 }
 
 // The window that shows this share of the ink.
 pub fn Icon.window(self, share: F64) -> Window {
-  Window { x: 0, y: 0, width: @profile.cut(share), height: F64(@height) }
+  cut = @profile.cut(share)
+  match @fill {
+    :right => Window { x: 0, y: 0, width: cut, height: F64(@height) }
+    :up => Window { x: 0, y: -cut, width: F64(@width), height: F64(@height) + cut }
+  }
 }
 
 data Bounds { top_left: Point, width: F64, height: F64 }
@@ -72,12 +87,8 @@ fn Scale.side(self, length: F64) -> Measure {
     else panic("an icon with ink is 1 to `size` pixels across")
 }
 
-fn Scale.ring(self, ring: Ring) -> Ring {
-  ring.map(corner => Point { x: @length(corner.x - @origin.x), y: @length(corner.y - @origin.y) })
-}
-
-fn Scale.shape(self, shape: Shape) -> Shape {
-  Shape { outline: @ring(shape.outline), holes: shape.holes.map(hole => @ring(hole)) }
+fn Scale.point(self, point: Point) -> Point {
+  Point { x: @length(point.x - @origin.x), y: @length(point.y - @origin.y) }
 }
 
 // The area of holes that lie outside their outline or on one another. The even-odd rule would ink

@@ -11,6 +11,12 @@ test "a window shows its share of the ink" {
   expect wedge.window(0.25) == Window { x: 0, y: 0, width: 20, height: 40 }
 }
 
+test "an icon can fill from the bottom" {
+  // The tip of a wedge, down to half its height, holds a quarter of its ink.
+  wedge = Icon([solid(ring([(0, 0), (0, 2), (1, 2)]))], 40, :up)
+  expect wedge.window(0.75) == Window { x: 0, y: 20, width: 20, height: 20 }
+}
+
 test "a drawing with no ink is refused" {
   expect Icon([], 40) fails :no_ink
   expect Icon([solid(box(3, 3, 3, 3))], 40) fails :no_ink

@@ -132,7 +132,7 @@ fn Page.add_key(edit self, panel: Panel, style: Style, stamp: Stamp) {
 }
 
 // If a series has partial icons, its key shows a half too, since half the ink isn't always half
-// the width.
+// the way across.
 fn key_amounts(panel: Panel) -> List<Amount> {
   has_partial = panel.rows.any(row => row.any(figure => figure.amount < panel.unit))
   if has_partial and panel.unit % 2 == 0 { [panel.unit, panel.unit / 2] } else { [panel.unit] }

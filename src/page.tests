@@ -11,6 +11,11 @@ test "a quarter of a wedge is cut at half its width" {
   expect drawn.contains(`<rect x="0" y="0" width="20" height="40"/>`)
 }
 
+test "a wedge that fills upward is cut across" {
+  expect picture("{wedges}fill: up\nLeeds = 925")
+    .contains(`<rect x="0" y="20" width="40" height="20"/>`)
+}
+
 test "a value that comes out even has no partial icon" {
   expect not picture("{wedges}Leeds = 900\nYork = 0").contains("clipPath")
 }

@@ -9,3 +9,8 @@ pub type Ring = List<Point>
 pub data Shape { outline: Ring, holes: List<Ring> = [] }
 
 pub fn Shape.rings(self) -> List<Ring> { [@outline] + @holes }
+
+// The shape with each of its corners moved.
+pub fn Shape.moved(self, move: fn(Point) -> Point) -> Shape {
+  Shape { outline: @outline.map(move), holes: @holes.map(hole => hole.map(move)) }
+}
