@@ -99,7 +99,7 @@ type Draft {
   line: Int,
   name: Text,
   style: Style,
-  size: Measure = 36,
+  size: Measure = 32,
   fill: Fill = :right,
   shapes: List<Shape> = [],
   shape_lines: List<Int> = [],

@@ -11,11 +11,12 @@ pub data Pattern { icon_width: Measure, icon_height: Measure, block: Measure }
 
 fn Pattern.icon_gap(self) -> Int { max(@icon_width, @icon_height) / 8 + 1 }
 fn Pattern.block_gap(self) -> Int { 4 * @icon_gap() }
+pub fn Pattern.line_gap(self) -> Int { 2 * @icon_gap() }
 
 // From one icon to the next in its block, from one block to the next, and from line to line.
 fn Pattern.icon_step(self) -> Int { @icon_width + @icon_gap() }
 fn Pattern.block_step(self) -> Int { @block_width() + @block_gap() }
-fn Pattern.line_step(self) -> Int { @icon_height + 2 * @icon_gap() }
+fn Pattern.line_step(self) -> Int { @icon_height + @line_gap() }
 
 pub fn Pattern.block_width(self) -> Int { @block * @icon_step() - @icon_gap() }
 

@@ -11,8 +11,9 @@ import ./units { Unit }
 // These are in pixels.
 const margin = 32
 const label_gap = 20
-const row_gap = 16
-const section_gap = 28
+const row_padding = 10
+const rule_gap = 14
+const section_gap = 36
 const key_gap = 8  // between a key's icon and its words
 
 // Returns the SVG file.
@@ -72,12 +73,13 @@ fn Page.add_series(edit self, series: Series, number: Int) {
   @parts.push(stamp.definition())
   @add_paragraph(series.name, :heading)
 
+  // Rows are further apart than the lines of one row, at any size of icon.
+  row_gap = panel.grid.pattern.line_gap() + row_padding
   for index, row in series.rows {
     @y += row_gap
     @add_row(row, panel.rows[index], panel.unit, stamp)
   }
 
-  @y += row_gap
   @add_key(panel, series.style, stamp)
 }
 
@@ -102,8 +104,9 @@ fn Page.add_row(edit self, row: Row, figures: [Figure], unit: Unit, stamp: Stamp
 
 // The key's entries go side by side if there's room, and otherwise one below the other.
 fn Page.add_key(edit self, panel: Panel, style: Style, stamp: Stamp) {
+  @y += rule_gap
   @parts.push(svg.rule(margin, @right, @y))
-  @y += row_gap
+  @y += rule_gap
 
   var left = margin, top = @y
   for amount in key_amounts(panel) {
