@@ -45,3 +45,18 @@ test "the key has a word for just one, and can do without any" {
   expect picture("{wedges}counts: people\nsingular: person\nLeeds = 3").contains(">= 1 person<")
   expect picture("{wedges}Leeds = 3").contains(">= 1<")
 }
+
+const town: Str = embed "../examples/town.chart"
+
+test "a damaged chart is drawn or refused, and never crashes" (position: u16, new_byte: u8?) {
+  var damaged = copy town.bytes
+  index = Int(position) % damaged.size
+  if new_byte is some(byte) { damaged[index] = byte } else { damaged.truncate(index) }
+
+  drawn = picture(damaged.utf8_lossy()) catch mistake {
+    expect 1 <= mistake.line <= town.count("\n") + 1
+    return
+  }
+
+  expect drawn.ends_with("</svg>\n")
+}

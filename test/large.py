@@ -1,0 +1,35 @@
+#!/usr/bin/env python3
+"""Runs the built program on charts far larger than a designer would make."""
+import math
+import os
+import subprocess
+
+SQUARE = "outline: 0,0 1,0 1,1 0,1\n"
+
+
+def draw(chart):
+    run = subprocess.run(
+        [os.environ["PROGRAM"]], input=chart, stdout=subprocess.PIPE, text=True, timeout=60, check=True
+    )
+    return run.stdout
+
+
+def ring(count, radius, turns=1):
+    angles = (math.tau * turns * index / count for index in range(count))
+    return " ".join(f"{radius * math.cos(angle)},{radius * math.sin(angle)}" for angle in angles)
+
+
+def assert_cut_in_the_middle(outlines):
+    picture = draw(f"series:\nsize: 40\nlines: 1\n{outlines}\nhalf = 950")
+    cut = float(picture.split("<clipPath")[1].split('width="')[1].split('"')[0])
+    assert abs(cut - 20) < 0.001, cut
+
+
+# A washer with 200,000 corners, and a star whose 500 edges cross 124,000 times.
+assert_cut_in_the_middle(f"outline: {ring(100_000, 10)}\nhole: {ring(100_000, 6)}")
+assert_cut_in_the_middle(f"outline: {ring(500, 10, turns=249)}")
+
+# A million icons in one row, and 20,000 rows. The key adds an icon to each.
+one_row = f"width: 10000\nseries:\nsize: 1\nlines: 400\n{SQUARE}all = 1,000,000"
+assert draw(one_row).count("<use") == 1_000_001
+assert draw(f"series:\n{SQUARE}" + "row = 30\n" * 20_000).count("<use") == 600_001
