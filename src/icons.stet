@@ -94,6 +94,8 @@ fn Scale.point(self, point: Point) -> Point {
 // The area of holes that lie outside their outline or on one another. The even-odd rule would ink
 // it, so the shape has twice this much more ink than its outline less its holes.
 fn stray_area(shape: Shape) -> F64 {
+  if shape.holes.is_empty() { return 0 }
+
   expected = ring_area(shape.outline) - shape.holes.sum(hole => ring_area(hole))
   (ink.measure([shape]).area() - expected) / 2
 }

@@ -30,7 +30,7 @@ pub fn draw(chart: Chart) -> Text {
     page.add_paragraph(chart.note, :small)
   }
 
-  svg.document(chart.width, page.y + margin, page.parts)
+  svg.document(chart.width, page.y + margin, page.body)
 }
 
 // All series share one column of labels, so that their icons line up. A label wraps if it needs
@@ -48,12 +48,12 @@ fn label_width(chart: Chart) -> Int {
 }
 
 // `right` is where the right margin starts, and `y` is the bottom of what's been drawn.
-type Page { label_width: Int, right: Int, y: Int, parts: List<Html> = [] }
+type Page { label_width: Int, right: Int, y: Int, body: Html = "" }
 
 fn Page.icons_left(self) -> Int { margin + @label_width + label_gap }
 
 fn Page.start_section(edit self) {
-  if not @parts.is_empty() { @y += section_gap }
+  if not @body.text().is_empty() { @y += section_gap }
 }
 
 fn Page.add_paragraph(edit self, text: Str, font: Font) {
@@ -62,7 +62,7 @@ fn Page.add_paragraph(edit self, text: Str, font: Font) {
 
 fn Page.add_lines(edit self, lines: [Text], font: Font, left: Int) {
   for line in lines {
-    @parts.push(svg.text(line, font, Place { x: left, y: @y }))
+    @body.add(svg.text(line, font, Place { x: left, y: @y }))
     @y += font.line_height
   }
 }
@@ -70,7 +70,7 @@ fn Page.add_lines(edit self, lines: [Text], font: Font, left: Int) {
 fn Page.add_series(edit self, series: Series, number: Int) {
   panel = panels.arrange(series, @right - @icons_left())
   stamp = Stamp { number, icon: series.icon, color: series.style.color }
-  @parts.push(stamp.definition())
+  @body.add(stamp.definition())
   @add_paragraph(series.name, :heading)
 
   // Rows are further apart than the lines of one row, at any size of icon.
@@ -92,7 +92,7 @@ fn Page.add_row(edit self, row: Row, figures: [Figure], unit: Unit, stamp: Stamp
   var bottom = band.bottom()
   for figure in figures {
     at = Place { x: @icons_left() + figure.place.x, y: band.icon_top() + figure.place.y }
-    @parts.push(icon_for(figure.amount, unit, stamp, at))
+    @body.add(icon_for(figure.amount, unit, stamp, at))
     bottom = max(bottom, at.y + stamp.icon.height)
   }
 
@@ -105,7 +105,7 @@ fn Page.add_row(edit self, row: Row, figures: [Figure], unit: Unit, stamp: Stamp
 // The key's entries go side by side if there's room, and otherwise one below the other.
 fn Page.add_key(edit self, panel: Panel, style: Style, stamp: Stamp) {
   @y += rule_gap
-  @parts.push(svg.rule(margin, @right, @y))
+  @body.add(svg.rule(margin, @right, @y))
   @y += rule_gap
 
   var left = margin, top = @y
@@ -126,7 +126,7 @@ fn Page.add_key(edit self, panel: Panel, style: Style, stamp: Stamp) {
     }
 
     bottom = max(@y, band.bottom())
-    @parts.push(icon_for(amount, panel.unit, stamp, Place { x: left, y: band.icon_top() }))
+    @body.add(icon_for(amount, panel.unit, stamp, Place { x: left, y: band.icon_top() }))
     @y = band.text_top()
     @add_lines(lines, :label, words_left)
     @y = bottom

@@ -9,11 +9,11 @@ import ./shapes { Ring }
 // What's been cut from a partial icon is shown in this color, so that it reads as a part.
 const ghost_color = "#e3e1dc"
 
-pub fn document(width: Int, height: Int, parts: [Html]) -> Text {
+pub fn document(width: Int, height: Int, body: Html) -> Text {
   file: Html = """
     <svg xmlns="http://www.w3.org/2000/svg" xmlns:xlink="http://www.w3.org/1999/xlink" width="{width}" height="{height}" viewBox="0 0 {width} {height}" font-family="Helvetica, Arial, sans-serif">
     <rect width="{width}" height="{height}" fill="#fff"/>
-    {Html.join(parts)}</svg>
+    {body}</svg>
 
     """
   file.xml()
