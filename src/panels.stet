@@ -22,6 +22,13 @@ pub fn arrange(series: Series, width: Int) -> Panel {
     every at, row in series.rows { shows(result.rows[at], row.value, result.unit) }
   }
 
+  // The icons take the grid's places in order, so `icons_never_touch` applies to them.
+  claim if succeeds {
+    result.grid.pattern == pattern_of(series) and every row in result.rows {
+      every at, figure in row { figure.place == result.grid.place(at) }
+    }
+  }
+
   // No icon leaves the room that the series has.
   claim if succeeds {
     every row in result.rows {

@@ -49,6 +49,11 @@ pub fn choose(values: [Amount], capacity: Int) -> Unit {
   require capacity >= 1
   claim is_round(result)
   claim every value in values { value <= result * capacity }
+  claim every smaller: Int {
+    if is_round(smaller) and last_place(values) <= smaller < result {
+      any value in values { value > smaller * capacity }
+    }
+  }
 
   smallest_round_unit(values.max() else 0, capacity, from: last_place(values))
 }
