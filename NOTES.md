@@ -12,3 +12,17 @@
 4. The unit that's chosen is a round number, and the key says what it is.
 5. All icons in a series are the same size, and none covers another.
 6. A mistake in the chart file is reported, and never drawn as a wrong chart.
+
+## Other rules
+- A number has at most 18 digits on each side of its point. A comma is accepted only between thousands, so `1,5` is refused and `1,500` is fifteen hundred.
+- `width`, `size`, `block` and `lines` are whole numbers from 1 to 10,000.
+- A line holds whole blocks only. If not even one block fits, the chart is refused, and icons are never shrunk.
+- The part that's cut from an icon is shown in pale gray, on a white page. A partial icon takes a whole place, however little ink it has.
+- Rows keep their order, and each shows its exact value under its label. A row of 0 has no icons.
+- If a series has a partial icon, its key also shows half an icon, unless half the unit would need a 19th decimal place.
+- An outline that crosses itself is filled by the even-odd rule, so a five-line star has an empty middle.
+- A hole may touch its outline, but is refused if it reaches outside it or overlaps another of its holes. So is an icon with no ink. In both cases, an area under 1/10,000 of `size` squared counts as none.
+- An icon's box is the bounds of its corners, so any padding in the original drawing is dropped.
+- A setting that's unknown, or given twice, is refused. A line that starts with a setting's name and a colon is never a row.
+- Labels wrap at about a fifth of the page. Text is measured as Helvetica or Arial, so a wider font or script can run a little over.
+- `-o` replaces its file completely or not at all, and refuses to name the chart file.
