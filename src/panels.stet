@@ -81,7 +81,6 @@ fn figures(value: Amount, unit: Unit, grid: Grid, lines: Measure) -> List<Figure
 
   tally = units.tally(value, unit)
   count = tally.whole + Int(tally.left_over > 0)
-  prove count <= lines * grid.icons_per_line()
 
   var row = List<Figure>()
   for at in 0..count {

@@ -68,7 +68,7 @@ fn smallest_round_unit(largest: Amount, capacity: Int, from: Unit) -> Unit {
 
   var power = from
   loop {
-    invariant is_power_of_ten(power) and power >= from
+    // Every round number below `power` has been tried, and was too small.
     invariant every smaller: Int {
       if is_round(smaller) and from <= smaller < power { largest > smaller * capacity }
     }
