@@ -43,7 +43,7 @@ Each series gets its own unit. It's the smallest of 1, 2 or 5 times a power of t
 ## What's proved, and what's tested
 
 Proved, for the layout of any series (src/units.stet, src/grid.stet and src/panels.stet):
-- The unit is round, and is the smallest that lets every row fit, as described above.
+- The unit is round, and lets every row fit. Given how many icons a row can hold and the series' last decimal place, it's the smallest that does. Finding those two is only tested.
 - A row has its value divided by the unit, rounded down, in whole icons. One more stands for exactly what's left over, if anything is.
 - Every icon is within the width and the lines that the series has, and no two in a row touch. The layout is refused only if a single block is too wide.
 
