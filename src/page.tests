@@ -4,6 +4,14 @@ const wedges = "series: Wedges\nsize: 40\nlines: 1\ncolor: #123\noutline: 0,0 1,
 
 fn picture(text: Str) -> Text { draw(chart_file.parse(text)) }
 
+// The values of an attribute, on each line of the SVG that has `marker` in it.
+fn attributes(drawn: Str, marker: Str, name: Str) -> List<Text> {
+  drawn.lines().filter(line => line.contains(marker)).map(line => {
+    rest = line.cut_text(" {name}=\"").1 else panic("the line has no {name}")
+    "{rest.cut('"').0}"
+  })
+}
+
 test "a quarter of a wedge is cut at half its width" {
   drawn = picture("{wedges}Leeds = 925")
   expect drawn.contains(`<path d="M0,0 L40,0 L40,40 Z"/>`)
@@ -14,6 +22,21 @@ test "a quarter of a wedge is cut at half its width" {
 test "a wedge that fills upward is cut across" {
   expect picture("{wedges}fill: up\nLeeds = 925")
     .contains(`<rect x="0" y="20" width="40" height="20"/>`)
+}
+
+test "each series is drawn with its own icon" {
+  drawn = picture("{wedges}Leeds = 3\nseries:\ncolor: #456\noutline: 0,0 1,0 0,1\nYork = 2")
+  expect drawn.contains("id=\"icon-1\" fill-rule=\"evenodd\">\n<path d=\"M0,0 L40,0 L40,40 Z\"/>")
+  expect drawn.contains("id=\"icon-2\" fill-rule=\"evenodd\">\n<path d=\"M0,0 L32,0 L0,32 Z\"/>")
+  expect attributes(drawn, "#123", "xlink:href") == List.filled(3 + 1, "#icon-1")
+  expect attributes(drawn, "#456", "xlink:href") == List.filled(2 + 1, "#icon-2")
+}
+
+test "partial icons in one column each have their own cut" {
+  drawn = picture("{wedges}Leeds = 925\nYork = 975")
+  ids = attributes(drawn, "<clipPath", "id")
+  expect ids.size == 2 + 1 and Set.of(ids).size == ids.size
+  expect attributes(drawn, "clip-path", "clip-path") == ids.map(id => "url(#{id})")
 }
 
 test "a value that comes out even has no partial icon" {
