@@ -55,6 +55,21 @@ test "a long label wraps, and leaves the icons their room" {
   expect drawn.count(`fill="#123"/>`) == 9 + 1  // The last is in the key.
 }
 
+test "a row's icons start to the right of the widest label" {
+  drawn = picture("{wedges}Leeds = 1\nNewcastle = 1")
+  left = "{32 + Font.label.width("Newcastle") + 20}"
+  expect attributes(drawn, "#123", "x") == [left, left, "32"]  // The last is in the key.
+}
+
+test "the key's second entry goes beside the first if it fits, and otherwise below" {
+  // An entry is an icon of 40 pixels, a gap of 8, and words of 138 or 130. They're 36 apart.
+  chart = "{wedges}counts: wedge homes\nblock: 1\nLeeds = 425"
+  expect attributes(picture("width: 464\n{chart}"), "<g transform", "transform").last()
+    == "translate(254 146)"
+  expect attributes(picture("width: 463\n{chart}"), "<g transform", "transform").last()
+    == "translate(32 194)"
+}
+
 test "the key gives the unit, and half of it if an icon is cut" {
   even = picture("{wedges}counts: homes\nLeeds = 900")
   expect even.contains(">= 100 homes</text>") and not even.contains("= 50")

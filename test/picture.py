@@ -12,12 +12,29 @@ from fractions import Fraction
 SVG = "{http://www.w3.org/2000/svg}"
 HREF = "{http://www.w3.org/1999/xlink}href"
 
+# Helvetica's widths, in thousandths of the font's size, for the letters in WORDS and in numbers.
+WORDS = ["Wood", "mown", "illicit", "<&>", "Mammoth", "Woodmillwoodmillwoodmillwoodmill"]
+ADVANCES = {
+    **dict.fromkeys("0123456789adhno", 556),
+    **dict.fromkeys(" ,.t", 278),
+    **dict.fromkeys("=<>", 584),
+    **{"i": 222, "l": 222, "c": 500, "&": 667, "w": 722, "m": 833, "M": 833, "W": 944},
+}
+
 # What the designer asks for. A drawing is a list of shapes, each an outline and then its holes.
-Chart = namedtuple("Chart", "width series")
-Series = namedtuple("Series", "color block lines size fill drawing values")
+Chart = namedtuple("Chart", "width title note series")
+Series = namedtuple("Series", "name counts color block lines size fill drawing rows")
+Row = namedtuple("Row", "label value")
 
 # What's on the page. `window` is the part of a partial icon that's inked, and None in a whole one.
 Icon = namedtuple("Icon", "x y shapes color window")
+Text = namedtuple("Text", "words size box")
+Group = namedtuple("Group", "icons texts")  # a row, or an entry of the key
+Section = namedtuple("Section", "heading rows key")
+
+
+def random_words(rng):
+    return " ".join(rng.choices(WORDS, k=rng.choice([0, 1, 1, 2, 12])))
 
 
 def random_series(rng):
@@ -27,32 +44,42 @@ def random_series(rng):
     places = rng.choice([0, 0, 1, 3])
     most = 10 ** rng.randint(1, 14)
     frame = [[(20, 20), (70, 20), (70, 70), (20, 70)], scribble(21, 69, 4)]
+    values = [Decimal(rng.randint(0, most)).scaleb(-places) for _ in range(rng.randint(1, 4))]
     return Series(
+        name=random_words(rng),
+        counts=random_words(rng),
         color=f"#{rng.randrange(1 << 24):06x}",
         block=rng.choice([1, 4, 5, 10]),
         lines=rng.randint(1, 4),
         size=rng.randint(8, 50),
         fill=rng.choice(["right", "up"]),
         drawing=[frame] + [[scribble(-20, 120, 6)] for _ in range(rng.randint(0, 3))],
-        values=[Decimal(rng.randint(0, most)).scaleb(-places) for _ in range(rng.randint(1, 4))],
+        rows=[Row(random_words(rng), value) for value in values],
     )
 
 
 def random_chart(rng):
-    return Chart(rng.randint(850, 1500), [random_series(rng) for _ in range(rng.randint(1, 3))])
+    all_series = [random_series(rng) for _ in range(rng.randint(1, 3))]
+
+    # A narrow page has little more than its margins, a block, and the widest label or value.
+    taken = 84 + max(series.block * (series.size * 9 // 8 + 1) for series in all_series)
+    digits = max(len(f"{row.value:,f}") for series in all_series for row in series.rows)
+    narrow = max(taken * 5 // 4, taken + 7 * digits) + rng.randint(1, 40)
+    width = rng.choice([narrow, rng.randint(850, 1500)])
+    return Chart(width, random_words(rng), random_words(rng), all_series)
 
 
 def chart_file(chart):
-    lines = [f"width: {chart.width}"]
+    lines = [f"width: {chart.width}", f"title: {chart.title}", f"note: {chart.note}"]
     for series in chart.series:
-        lines.append("series:")
-        for setting in ("color", "block", "lines", "size", "fill"):
+        lines.append(f"series: {series.name}")
+        for setting in ("counts", "color", "block", "lines", "size", "fill"):
             lines.append(f"{setting}: {getattr(series, setting)}")
         for shape in series.drawing:
             for index, ring in enumerate(shape):
                 corners = " ".join(f"{x},{y}" for x, y in ring)
                 lines.append(f"{'hole' if index else 'outline'}: {corners}")
-        lines += [f"<row> = {value:f}" for value in series.values]
+        lines += [f"{row.label} = {row.value:f}" for row in series.rows]
     return "\n".join(lines)
 
 
@@ -110,24 +137,68 @@ def read_icon(part, shapes_by_id, clips_by_id):
     return Icon(int(x), int(y), shapes_by_id[ink.get(HREF)], ink.get("fill"), window)
 
 
-def read_sections(root):
-    """For each series, pairs each number on the page with the icons before it."""
+def read_text(part):
+    """A line's box runs from the top of its tall letters to the bottom of its tails."""
+    x, baseline, size = (int(part.get(name)) for name in ("x", "y", "font-size"))
+    width = sum(ADVANCES[letter] for letter in part.text) * size / 1000
+    if part.get("font-weight") == "bold":
+        width *= 1.1
+    return Text(part.text, size, (x, baseline - 0.75 * size, width, size))
+
+
+def read_page(root):
+    """Returns the title's lines, a section for each series, the note's lines, and every box."""
     ids = [part.get("id") for part in root.iter() if "id" in part.attrib]
     assert len(ids) == len(set(ids)), "an id names one thing"
     shapes = {f"#{icon.get('id')}": read_shapes(icon) for icon in root.findall(f"{SVG}defs/{SVG}g")}
     clips = {clip.get("id"): clip for clip in root.iter(f"{SVG}clipPath")}
 
-    sections, icons = [], []
-    for part in root:
+    # A row ends with its value. The key starts with a rule, and each of its entries with an icon.
+    title, sections, note, boxes = [], [], [], []
+    row, in_key = Group([], []), False
+    for part in root[1:]:
         if part.tag == f"{SVG}defs":
-            sections.append([])
-        elif part.tag in (f"{SVG}use", f"{SVG}g"):
-            icons.append(read_icon(part, shapes, clips))
-        elif part.tag == f"{SVG}text" and part.text != "<row>":
-            sections[-1].append((Fraction(part.text.lstrip("= ").replace(",", "")), icons))
-            icons = []
-    assert not icons, "every icon has a number"
-    return sections
+            sections.append(Section([], [], []))
+            in_key = False
+        elif part.tag == f"{SVG}rect":
+            assert row == Group([], []), "every row has a value"
+            boxes.append(tuple(int(part.get(name)) for name in ("x", "y", "width", "height")))
+            in_key = True
+        elif part.tag == f"{SVG}text":
+            text = read_text(part)
+            boxes.append(text.box)
+            if text.size == 28:
+                title.append(text)
+            elif text.size == 18:
+                sections[-1].heading.append(text)
+            elif in_key:
+                (note if text.size == 12 else sections[-1].key[-1].texts).append(text)
+            else:
+                row.texts.append(text)
+                if text.size == 12:
+                    sections[-1].rows.append(row)
+                    row = Group([], [])
+        else:
+            icon = read_icon(part, shapes, clips)
+            boxes.append((icon.x, icon.y, *extent(icon.shapes)))
+            if in_key:
+                sections[-1].key.append(Group([icon], []))
+            else:
+                row.icons.append(icon)
+    return title, sections, note, boxes
+
+
+def letters(texts):
+    """What some lines say, without spaces, since wrapping drops those that it breaks at."""
+    return "".join(text.words for text in texts).replace(" ", "")
+
+
+def check_says(texts, words):
+    assert letters(texts) == words.replace(" ", ""), "the text is all there"
+
+
+def written(number):
+    return f"{number.normalize():,f}"
 
 
 def check_drawing(shapes, series):
@@ -152,15 +223,45 @@ def check_cut(icon, share, fill):
     assert abs(inked - share) < 0.005, "the ink is the right share"
 
 
-def check_series(series, groups):
-    values = [Fraction(value) for value in series.values]
-    assert [number for number, _ in groups[: len(values)]] == values
-    unit, [sample] = groups[len(values)]
-    assert str(unit * 1000).rstrip("0") in ("1", "2", "5"), "the unit is round"
+def check_key(series, key):
+    """Returns the number in each of the key's entries, of which the first is the unit."""
+    unit = Decimal(re.match(r"=([\d,.]+)", letters(key[0].texts)).group(1).replace(",", ""))
+    assert unit.normalize().as_tuple().digits in ((1,), (2,), (5,)), "the unit is round"
+    numbers = [unit, unit / 2] if any(row.value % unit for row in series.rows) else [unit]
+    for number, entry in zip(numbers, key, strict=True):
+        check_says(entry.texts, f"= {written(number)} {series.counts}")
+    return numbers
+
+
+def check_beside(left, right):
+    """Two boxes are side by side, and so are read together."""
+    (x, y, width, height), (u, v, _, other_height) = left, right
+    assert x + width < u and y < v + other_height and v < y + height, "words are beside their icon"
+
+
+def box_around(texts):
+    (x, top, _, _), (_, y, _, height) = texts[0].box, texts[-1].box
+    return x, top - 4, max(text.box[2] for text in texts), y + height - top + 8
+
+
+def check_series(series, section):
+    check_says(section.heading, series.name)
+    key_numbers = check_key(series, section.key)
+    unit, [sample] = Fraction(key_numbers[0]), section.key[0].icons
     check_drawing(sample.shapes, series)
 
+    size = extent(sample.shapes)
+    for row, (icons, texts) in zip(series.rows, section.rows, strict=True):
+        check_says(texts[:-1], row.label)
+        assert texts[-1].words == written(row.value), "a row shows its exact value"
+        if icons:
+            check_beside(box_around(texts), (icons[0].x, icons[0].y, *size))
+    for [icon], texts in section.key:
+        check_beside((icon.x, icon.y, *size), box_around(texts))
+
     # The key's entries follow the same rules as the rows.
-    for number, icons in groups:
+    numbers = [Fraction(number) for number in [row.value for row in series.rows] + key_numbers]
+    for number, (icons, _) in zip(numbers, section.rows + section.key):
         whole, left_over = divmod(number, unit)
         is_whole = [icon.window is None for icon in icons]
         assert is_whole == [True] * whole + [False] * (left_over > 0), "the count is right"
@@ -191,20 +292,22 @@ def check(chart):
     drawn = subprocess.run([os.environ["PROGRAM"]], input=source, capture_output=True)
     assert drawn.returncode == 0, drawn.stderr
     root = xml.fromstring(drawn.stdout)
-    sections = read_sections(root)
-    assert len(sections) == len(chart.series)
-    for series, groups in zip(chart.series, sections):
-        check_series(series, groups)
+    title, sections, note, boxes = read_page(root)
+    check_says(title, chart.title)
+    check_says(note, chart.note)
+    for series, section in zip(chart.series, sections, strict=True):
+        check_series(series, section)
 
-    icons = [icon for groups in sections for _, icons in groups for icon in icons]
-    boxes = [(icon.x, icon.y, *extent(icon.shapes)) for icon in icons]
-    check_boxes(boxes, int(root.get("width")), int(root.get("height")))
+    height = int(root.get("height"))
+    assert root.get("width") == str(chart.width)
+    assert root.get("viewBox") == f"0 0 {chart.width} {height}", "the whole page is in view"
+    check_boxes(boxes, chart.width, height)
 
 
 for seed in range(150):
     chart = random_chart(random.Random(seed))
     try:
         check(chart)
-    except AssertionError:
+    except Exception:
         print(chart_file(chart))
         raise
