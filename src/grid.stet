@@ -20,17 +20,23 @@ fn Pattern.line_step(self) -> Int { @icon_height + @line_gap() }
 
 pub fn Pattern.block_width(self) -> Int { @block * @icon_step() - @icon_gap() }
 
+// The width of some blocks side by side, with a gap between each two icons and each two blocks.
+pub spec fn Pattern.width_of(self, blocks: Int) -> Int {
+  blocks * (@block * @icon_width + (@block - 1) * @icon_gap()) + (blocks - 1) * @block_gap()
+}
+
 pub type Grid {
   pub readonly pattern: Pattern,
   pub readonly width: Measure,
   pub readonly blocks_per_line: Measure,
 }
-  claim @blocks_per_line * @pattern.block_step() - @pattern.block_gap() <= @width
+  // A line's blocks fit in the width, and one more wouldn't.
+  claim @pattern.width_of(@blocks_per_line) <= @width < @pattern.width_of(@blocks_per_line + 1)
 
 // Puts as many blocks on a line as fit in the width. Returns none if not even one does.
 pub fn Grid.within(width: Int, pattern: Pattern) -> Grid? {
   require width <= 10_000
-  claim (result is none) == (width < pattern.block_width())
+  claim (result is none) == (width < pattern.width_of(1))
   claim if result is some(grid) { grid.width == width and grid.pattern == pattern }
 
   if width < pattern.block_width() { return none }
@@ -57,6 +63,36 @@ pub fn Grid.place(self, index: Size) -> Place {
   }
 }
 
+// Icons come in blocks of the pattern's size, which stand further apart than their icons do, and a
+// line ends only when it's full.
+pub proof fn icons_come_in_blocks(grid: Grid, index: Size, lines: Measure) {
+  require index < lines * grid.icons_per_line()
+
+  spec here = grid.place(index)
+  spec next = grid.place(index + 1)
+  spec gap = next.x - (here.x + grid.pattern.icon_width)
+  claim if (index + 1) % grid.pattern.block != 0 {
+    next.y == here.y and gap == grid.pattern.icon_gap()
+  } else if (index + 1) / grid.pattern.block % grid.blocks_per_line != 0 {
+    next.y == here.y and gap == grid.pattern.block_gap() and gap > grid.pattern.icon_gap()
+  } else {
+    next.x == 0 and next.y == here.y + grid.pattern.icon_height + grid.pattern.line_gap()
+  }
+
+  // The icon counts on within its block, and the block within its line.
+  counting_on(index, grid.pattern.block)
+  counting_on(index / grid.pattern.block, grid.blocks_per_line)
+}
+
+// Adding one either raises the remainder, or else takes it back to 0 and raises the quotient.
+proof fn counting_on(count: Size, group: Measure) {
+  claim if (count + 1) % group == 0 {
+    count % group == group - 1 and (count + 1) / group == count / group + 1
+  } else {
+    (count + 1) % group == count % group + 1 and (count + 1) / group == count / group
+  }
+}
+
 // An icon is clear of each one before it: further right on the same line, or on a lower line.
 pub proof fn icons_never_touch(grid: Grid, earlier: Size, later: Size) {
   require earlier < later
@@ -67,8 +103,8 @@ pub proof fn icons_never_touch(grid: Grid, earlier: Size, later: Size) {
     or second.y > first.y + grid.pattern.icon_height
 }
 
-// As many icons as some lines hold stay within those lines.
+// As many icons as some lines hold stay within those lines, and any more don't.
 pub proof fn icons_keep_to_their_lines(grid: Grid, index: Size, lines: Measure) {
-  require index < lines * grid.icons_per_line()
-  claim grid.place(index).y + grid.pattern.icon_height <= grid.height(lines)
+  claim (index < lines * grid.icons_per_line())
+    == (grid.place(index).y + grid.pattern.icon_height <= grid.height(lines))
 }

@@ -13,7 +13,7 @@ pub data Panel { grid: Grid, unit: Unit, rows: List<List<Figure>> }
 // Lays out a series whose icons have `width` pixels of the page.
 pub fn arrange(series: Series, width: Int) -> Panel {
   require width <= 10_000
-  claim fails == (width < pattern_of(series).block_width())
+  claim fails == (width < pattern_of(series).width_of(1))
   claim if succeeds {
     units.is_round(result.unit) and result.rows.size == series.rows.size
   }
@@ -22,9 +22,31 @@ pub fn arrange(series: Series, width: Int) -> Panel {
     every at, row in series.rows { shows(result.rows[at], row.value, result.unit) }
   }
 
+  // The grid is for this series' icons and blocks, and has all of the width.
+  claim if succeeds {
+    result.grid.width == width
+      and result.grid.pattern.icon_width == series.icon.width
+      and result.grid.pattern.icon_height == series.icon.height
+      and result.grid.pattern.block == series.style.block
+  }
+
+  // The unit is no finer than the values. With any smaller one that isn't either, some row would
+  // need more icons than its lines hold.
+  spec finest = units.last_place(series.rows.map(row => row.value))
+  claim if succeeds { result.unit >= finest }
+  claim if succeeds {
+    every smaller: Int {
+      if units.is_round(smaller) and finest <= smaller < result.unit {
+        any row in series.rows {
+          row.value > smaller * (series.style.lines * result.grid.icons_per_line())
+        }
+      }
+    }
+  }
+
   // The icons take the grid's places in order, so `icons_never_touch` applies to them.
   claim if succeeds {
-    result.grid.pattern == pattern_of(series) and every row in result.rows {
+    every row in result.rows {
       every at, figure in row { figure.place == result.grid.place(at) }
     }
   }

@@ -34,9 +34,12 @@ pub spec fn is_round(number: Int) -> Bool {
 
 // Returns the last decimal place that any value uses, or 1 if they're all whole. No unit is finer
 // than this, so that three houses aren't drawn as thirty tenths of a house.
-fn last_place(values: [Amount]) -> Unit {
+pub fn last_place(values: [Amount]) -> Unit {
   claim is_power_of_ten(result) and result <= amounts.one
   claim every value in values { value % result == 0 }
+
+  // Unless it's the ones, some value has a digit other than 0 in that place.
+  claim result == amounts.one or any value in values { value % (result * 10) != 0 }
 
   var place: Unit = 1
   while place < amounts.one and values.all(value => value % (place * 10) == 0) { place *= 10 }
@@ -47,7 +50,7 @@ fn last_place(values: [Amount]) -> Unit {
 // fits in `capacity` icons.
 pub fn choose(values: [Amount], capacity: Int) -> Unit {
   require capacity >= 1
-  claim is_round(result)
+  claim is_round(result) and result >= last_place(values)
   claim every value in values { value <= result * capacity }
   claim every smaller: Int {
     if is_round(smaller) and last_place(values) <= smaller < result {
