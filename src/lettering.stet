@@ -29,11 +29,30 @@ fn advance(letter: Str) -> Int {
   }
 }
 
-// Breaks text into lines at its spaces, and inside any word that's too long for a line.
-pub fn Font.wrap(self, text: Str, room: Int) -> List<Text> {
-  if text.is_empty() { return [] }
-  if @width(text) <= room { return [text] }
+// Text that's been broken into lines. Only a line of a single letter can be wider than `width`.
+pub type Paragraph {
+  pub readonly font: Font,
+  pub readonly lines: List<Text>,
+  pub readonly width: Int,
+}
 
+pub fn Font.paragraph(self, text: Str, room: Int) -> Paragraph {
+  width = @width(text)
+  lines: List<Text> = if text.is_empty() {
+    []
+  } else if width <= room {
+    [text]
+  } else {
+    @wrap(text, room)
+  }
+
+  Paragraph { font: self, lines, width: min(width, room) }
+}
+
+pub fn Paragraph.height(self) -> Int { @lines.size * @font.line_height }
+
+// Breaks text into lines at its spaces, and inside any word that's too long for a line.
+fn Font.wrap(self, text: Str, room: Int) -> List<Text> {
   wrapping
     .at_spaces(text, F64(room), word => F64(@width(word)))
     .flat_map(line => @break_anywhere(line, room))

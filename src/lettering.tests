@@ -1,14 +1,15 @@
 test "text wraps at spaces where it can" {
-  expect Font.label.wrap("", 100).is_empty()
-  expect Font.label.wrap("Old Town", 100) == ["Old Town"]
-  expect Font.label.wrap("Newcastle upon Tyne", 110) == ["Newcastle upon", "Tyne"]
-  expect Font.label.wrap("0123456789", 40) == ["01234", "56789"]
+  expect Font.label.paragraph("", 100).lines.is_empty()
+  expect Font.label.paragraph("Old Town", 100).lines == ["Old Town"]
+  expect Font.label.paragraph("Newcastle upon Tyne", 110).lines == ["Newcastle upon", "Tyne"]
+  expect Font.label.paragraph("0123456789", 40).lines == ["01234", "56789"]
 }
 
 test "wrapped text fits, and loses no letter" (words: List<Text>, spare: u8) {
   text = words.join(" ")
   room = 40 + Int(spare)
-  lines = Font.title.wrap(text, room)
-  expect lines.all(line => Font.title.width(line) <= room)
+  font = each(Font.all)
+  Paragraph { lines, width, .. } = font.paragraph(text, room)
+  expect width <= room and lines.all(line => font.width(line) <= width)
   expect unicode.words(lines.join("")).join("") == unicode.words(text).join("")
 }

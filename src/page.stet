@@ -1,6 +1,6 @@
 // Lays a chart out on its page, from top to bottom.
-import markup
 import ./amounts { Amount }
+import ./canvas { Canvas }
 import ./charts { Chart, Row, Series, Style }
 import ./grid { Place }
 import ./lettering { Font }
@@ -18,7 +18,18 @@ const key_gap = 8  // between a key's icon and its words
 
 // Returns the SVG file.
 pub fn draw(chart: Chart) -> Text {
-  var page = Page { label_width: label_width(chart), right: chart.width - margin, y: margin }
+  page = lay_out(chart)
+  page.canvas.finish(height: page.y + margin)
+}
+
+fn lay_out(chart: Chart) -> Page {
+  var page = Page {
+    canvas: Canvas(chart.width),
+    label_width: label_width(chart),
+    right: chart.width - margin,
+    y: margin,
+  }
+
   page.add_paragraph(chart.title, :title)
   for index, series in chart.series {
     page.start_section()
@@ -30,7 +41,7 @@ pub fn draw(chart: Chart) -> Text {
     page.add_paragraph(chart.note, :small)
   }
 
-  svg.document(chart.width, page.y + margin, page.body)
+  page
 }
 
 // All series share one column of labels, so that their icons line up. A label wraps if it needs
@@ -48,29 +59,24 @@ fn label_width(chart: Chart) -> Int {
 }
 
 // `right` is where the right margin starts, and `y` is the bottom of what's been drawn.
-type Page { label_width: Int, right: Int, y: Int, body: Html = "" }
+type Page { canvas: Canvas, label_width: Int, right: Int, y: Int }
 
 fn Page.icons_left(self) -> Int { margin + @label_width + label_gap }
 
 fn Page.start_section(edit self) {
-  if not @body.text().is_empty() { @y += section_gap }
+  if not @canvas.is_blank() { @y += section_gap }
 }
 
 fn Page.add_paragraph(edit self, text: Str, font: Font) {
-  @add_lines(font.wrap(text, @right - margin), font, margin)
-}
-
-fn Page.add_lines(edit self, lines: [Text], font: Font, left: Int) {
-  for line in lines {
-    @body.add(svg.text(line, font, Place { x: left, y: @y }))
-    @y += font.line_height
-  }
+  paragraph = font.paragraph(text, @right - margin)
+  @canvas.add_text(paragraph, Place { x: margin, y: @y })
+  @y += paragraph.height()
 }
 
 fn Page.add_series(edit self, series: Series, number: Int) {
   panel = panels.arrange(series, @right - @icons_left())
   stamp = Stamp { number, icon: series.icon, color: series.style.color }
-  @body.add(stamp.definition())
+  @canvas.define(stamp)
   @add_paragraph(series.name, :heading)
 
   // Rows are further apart than the lines of one row, at any size of icon.
@@ -85,27 +91,28 @@ fn Page.add_series(edit self, series: Series, number: Int) {
 
 // The label and value go beside the first line of icons.
 fn Page.add_row(edit self, row: Row, figures: [Figure], unit: Unit, stamp: Stamp) {
-  label = Font.label.wrap(row.label, @label_width)
-  text_height = label.size * Font.label.line_height + Font.small.line_height
+  label = Font.label.paragraph(row.label, @label_width)
+  value = Font.small.paragraph(amounts.format(row.value), @label_width)
+  text_height = label.height() + value.height()
   band = Band { top: @y, text_height, icon_height: stamp.icon.height }
 
+  origin = Place { x: @icons_left(), y: band.icon_top() }
   var bottom = band.bottom()
   for figure in figures {
-    at = Place { x: @icons_left() + figure.place.x, y: band.icon_top() + figure.place.y }
-    @body.add(icon_for(figure.amount, unit, stamp, at))
+    at = Place { x: origin.x + figure.place.x, y: origin.y + figure.place.y }
+    @canvas.add_icon(stamp, figure.amount, unit, at)
     bottom = max(bottom, at.y + stamp.icon.height)
   }
 
-  @y = band.text_top()
-  @add_lines(label, :label, margin)
-  @add_lines([amounts.format(row.value)], :small, margin)
+  @canvas.add_text(label, Place { x: margin, y: band.text_top() })
+  @canvas.add_text(value, Place { x: margin, y: band.text_top() + label.height() })
   @y = bottom
 }
 
 // The key's entries go side by side if there's room, and otherwise one below the other.
 fn Page.add_key(edit self, panel: Panel, style: Style, stamp: Stamp) {
   @y += rule_gap
-  @body.add(svg.rule(margin, @right, @y))
+  @canvas.add_rule(margin, @right, @y)
   @y += rule_gap
 
   var left = margin, top = @y
@@ -118,18 +125,11 @@ fn Page.add_key(edit self, panel: Panel, style: Style, stamp: Stamp) {
     }
 
     words_left = left + stamp.icon.width + key_gap
-    lines = Font.label.wrap(words, @right - words_left)
-    band = Band {
-      top,
-      text_height: lines.size * Font.label.line_height,
-      icon_height: stamp.icon.height,
-    }
-
-    bottom = max(@y, band.bottom())
-    @body.add(icon_for(amount, panel.unit, stamp, Place { x: left, y: band.icon_top() }))
-    @y = band.text_top()
-    @add_lines(lines, :label, words_left)
-    @y = bottom
+    paragraph = Font.label.paragraph(words, @right - words_left)
+    band = Band { top, text_height: paragraph.height(), icon_height: stamp.icon.height }
+    @canvas.add_icon(stamp, amount, panel.unit, Place { x: left, y: band.icon_top() })
+    @canvas.add_text(paragraph, Place { x: words_left, y: band.text_top() })
+    @y = max(@y, band.bottom())
     left += width + section_gap
   }
 }
@@ -153,8 +153,3 @@ fn Band.height(self) -> Int { max(@text_height, @icon_height) }
 fn Band.bottom(self) -> Int { @top + @height() }
 fn Band.text_top(self) -> Int { @top + (@height() - @text_height) / 2 }
 fn Band.icon_top(self) -> Int { @top + (@height() - @icon_height) / 2 }
-
-fn icon_for(amount: Amount, unit: Unit, stamp: Stamp, at: Place) -> Html {
-  if amount == unit { return stamp.whole(at) }
-  stamp.partial(at, stamp.icon.window(F64(amount) / F64(unit)))
-}
