@@ -6,9 +6,39 @@ import ./lettering { Paragraph }
 import ./svg { Stamp }
 import ./units { Unit }
 
-pub type Canvas { pub readonly width: Measure, body: Html = "" }
+// The rectangle that an icon, a paragraph or a rule takes up.
+pub spec data Area { left: Int, top: Int, right: Int, bottom: Int }
+
+pub spec fn area_at(x: Int, y: Int, width: Int, height: Int) -> Area {
+  Area { left: x, top: y, right: x + width, bottom: y + height }
+}
+
+pub spec fn Area.is_clear_of(self, other: Area) -> Bool {
+  @right <= other.left or other.right <= @left or @bottom <= other.top or other.bottom <= @top
+}
+
+// `areas` has an item for each thing that's been drawn, in order.
+pub type Canvas {
+  pub readonly width: Measure,
+  pub readonly areas: ProofOnly<List<Area>> = proof_only([]),
+  body: Html = "",
+}
+  // Nothing leaves the page. Its bottom is only known at the end, so `finish` sees to that.
+  claim every area in @areas { 0 <= area.left and area.right <= @width and 0 <= area.top }
+
+  // Nothing covers anything else.
+  claim every later in 0..@areas.size {
+    every earlier in 0..later { @areas[earlier].is_clear_of(@areas[later]) }
+  }
 
 pub fn Canvas.new(width: Measure) -> Canvas { Canvas { width } }
+
+spec fn Canvas.has_room_for(self, area: Area) -> Bool {
+  0 <= area.left
+    and area.right <= @width
+    and 0 <= area.top
+    and every other in @areas { other.is_clear_of(area) }
+}
 
 pub fn Canvas.is_blank(self) -> Bool { @body.text().is_empty() }
 
@@ -17,6 +47,14 @@ pub fn Canvas.define(edit self, stamp: Stamp) { @body.add(stamp.definition()) }
 
 // Draws an icon that stands for `amount`. It's whole if that's the unit.
 pub fn Canvas.add_icon(edit self, stamp: Stamp, amount: Amount, unit: Unit, at: Place) {
+  spec area = area_at(at.x, at.y, stamp.icon.width, stamp.icon.height)
+  proved require @has_room_for(area)
+  claim @areas == old @areas + [area]
+  claim before Stamp.whole(_, place) { place == at and amount == unit }
+  claim before Stamp.partial(_, place, _) { place == at and amount != unit }
+  claim Stamp.whole.calls.size + Stamp.partial.calls.size == 1
+
+  @areas = proof_only(@areas + [area])
   if amount == unit {
     @body.add(stamp.whole(at))
   } else {
@@ -25,6 +63,14 @@ pub fn Canvas.add_icon(edit self, stamp: Stamp, amount: Amount, unit: Unit, at: 
 }
 
 pub fn Canvas.add_text(edit self, paragraph: Paragraph, at: Place) {
+  spec area = area_at(at.x, at.y, paragraph.width, paragraph.height())
+  proved require @has_room_for(area)
+  claim @areas == old @areas + [area]
+  claim before svg.text(_, font, place) {
+    place.x == area.left and area.top <= place.y and place.y + font.line_height <= area.bottom
+  }
+
+  @areas = proof_only(@areas + [area])
   font = paragraph.font
   for index, line in paragraph.lines {
     @body.add(svg.text(line, font, Place { x: at.x, y: at.y + index * font.line_height }))
@@ -32,8 +78,17 @@ pub fn Canvas.add_text(edit self, paragraph: Paragraph, at: Place) {
 }
 
 pub fn Canvas.add_rule(edit self, left: Int, right: Int, y: Int) {
+  spec area = area_at(left, y, right - left, 1)
+  proved require @has_room_for(area)
+  claim @areas == old @areas + [area]
+
+  @areas = proof_only(@areas + [area])
   @body.add(svg.rule(left, right, y))
 }
 
 // Returns the SVG file.
-pub fn Canvas.finish(self, height: Int) -> Text { svg.document(@width, height, @body) }
+pub fn Canvas.finish(self, height: Int) -> Text {
+  proved require every area in @areas { area.bottom <= height }
+
+  svg.document(@width, height, @body)
+}

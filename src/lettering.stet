@@ -12,6 +12,8 @@ pub table Font | size: Int | line_height: Int | is_bold: Bool | color: Str {
 
 // In pixels, rounded up.
 pub fn Font.width(self, text: Str) -> Int {
+  claim result >= 0
+
   thousandths = unicode.graphemes(text).list().sum(letter => advance(letter))
   percent = if @is_bold { 110 } else { 100 }
   (thousandths * @size * percent).ceil_div(100_000)
@@ -37,6 +39,8 @@ pub type Paragraph {
 }
 
 pub fn Font.paragraph(self, text: Str, room: Int) -> Paragraph {
+  claim result.width == min(@width(text), room)
+
   width = @width(text)
   lines: List<Text> = if text.is_empty() {
     []

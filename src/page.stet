@@ -47,6 +47,8 @@ fn lay_out(chart: Chart) -> Page {
 // All series share one column of labels, so that their icons line up. A label wraps if it needs
 // over a fifth of the page, but a value never does.
 fn label_width(chart: Chart) -> Int {
+  claim result >= 0
+
   var width = 0
   for series in chart.series {
     for row in series.rows {
@@ -60,6 +62,8 @@ fn label_width(chart: Chart) -> Int {
 
 // `right` is where the right margin starts, and `y` is the bottom of what's been drawn.
 type Page { canvas: Canvas, label_width: Int, right: Int, y: Int }
+  claim @label_width >= 0 and @right == @canvas.width - margin and @y >= margin
+  claim every area in @canvas.areas { area.bottom <= @y }
 
 fn Page.icons_left(self) -> Int { margin + @label_width + label_gap }
 
@@ -91,6 +95,10 @@ fn Page.add_series(edit self, series: Series, number: Int) {
 
 // The label and value go beside the first line of icons.
 fn Page.add_row(edit self, row: Row, figures: [Figure], unit: Unit, stamp: Stamp) {
+  proved require @icons_left() <= @right
+  proved require panels.are_placed_apart(figures, stamp.icon, @right - @icons_left())
+  claim @label_width == old @label_width and @right == old @right
+
   label = Font.label.paragraph(row.label, @label_width)
   value = Font.small.paragraph(amounts.format(row.value), @label_width)
   text_height = label.height() + value.height()
@@ -98,7 +106,23 @@ fn Page.add_row(edit self, row: Row, figures: [Figure], unit: Unit, stamp: Stamp
 
   origin = Place { x: @icons_left(), y: band.icon_top() }
   var bottom = band.bottom()
-  for figure in figures {
+  for index, figure in figures {
+    invariant bottom >= band.bottom()
+    invariant every area in @canvas.areas { area.bottom <= bottom }
+    invariant every area in @canvas.areas { area.bottom <= @y or area.left >= origin.x }
+    invariant every area in @canvas.areas {
+      every later in index..figures.size {
+        area.is_clear_of(
+          canvas.area_at(
+            origin.x + figures[later].place.x,
+            origin.y + figures[later].place.y,
+            stamp.icon.width,
+            stamp.icon.height,
+          )
+        )
+      }
+    }
+
     at = Place { x: origin.x + figure.place.x, y: origin.y + figure.place.y }
     @canvas.add_icon(stamp, figure.amount, unit, at)
     bottom = max(bottom, at.y + stamp.icon.height)
@@ -111,12 +135,21 @@ fn Page.add_row(edit self, row: Row, figures: [Figure], unit: Unit, stamp: Stamp
 
 // The key's entries go side by side if there's room, and otherwise one below the other.
 fn Page.add_key(edit self, panel: Panel, style: Style, stamp: Stamp) {
+  proved require margin + stamp.icon.width <= @right
+  claim @label_width == old @label_width and @right == old @right
+
   @y += rule_gap
   @canvas.add_rule(margin, @right, @y)
   @y += rule_gap
 
   var left = margin, top = @y
   for amount in key_amounts(panel) {
+    invariant left >= margin and margin <= top <= @y
+    invariant every area in @canvas.areas { area.bottom <= @y }
+    invariant every area in @canvas.areas {
+      area.bottom <= top or (left > margin and area.right <= left)
+    }
+
     words = key_words(amount, style)
     width = stamp.icon.width + key_gap + Font.label.width(words)
     if left > margin and left + width > @right {

@@ -1,7 +1,8 @@
 // Turns a series into rows of placed icons.
 import ./amounts { Amount }
 import ./charts { Mistake, Series }
-import ./grid { Grid, Measure, Pattern, Place, icons_keep_to_their_lines }
+import ./grid { Grid, Measure, Pattern, Place, icons_keep_to_their_lines, icons_never_touch }
+import ./icons { Icon }
 import ./units { Unit }
 
 // One icon, and how much it stands for. It's whole if that's the unit.
@@ -44,11 +45,15 @@ pub fn arrange(series: Series, width: Int) -> Panel {
     }
   }
 
-  // The icons take the grid's places in order, so `icons_never_touch` applies to them.
+  // The icons take the grid's places in order, so `icons_come_in_blocks` applies to them.
   claim if succeeds {
     every row in result.rows {
       every at, figure in row { figure.place == result.grid.place(at) }
     }
+  }
+
+  claim if succeeds {
+    every row in result.rows { are_placed_apart(row, series.icon, width) }
   }
 
   // No icon leaves the room that the series has.
@@ -93,10 +98,27 @@ spec fn shows(row: [Figure], value: Int, unit: Unit) -> Bool {
   }
 }
 
+// Each icon is within the width, and is either right of or below each one before it, with a gap.
+pub spec fn are_placed_apart(row: [Figure], icon: Icon, width: Int) -> Bool {
+  every at, figure in row {
+    0 <= figure.place.x <= width - icon.width and 0 <= figure.place.y and every earlier in 0..at {
+      figure.place.x > row[earlier].place.x + icon.width
+        or figure.place.y > row[earlier].place.y + icon.height
+    }
+  }
+}
+
 fn figures(value: Amount, unit: Unit, grid: Grid, lines: Measure) -> List<Figure> {
   proved require value <= unit * (lines * grid.icons_per_line())
   claim shows(result, value, unit)
   claim every at, figure in result { figure.place == grid.place(at) }
+  claim every at, figure in result {
+    every earlier in 0..at {
+      figure.place.x > result[earlier].place.x + grid.pattern.icon_width
+        or figure.place.y > result[earlier].place.y + grid.pattern.icon_height
+    }
+  }
+
   claim every figure in result {
     figure.place.y + grid.pattern.icon_height <= grid.height(lines)
   }
@@ -107,6 +129,14 @@ fn figures(value: Amount, unit: Unit, grid: Grid, lines: Measure) -> List<Figure
   var row = List<Figure>()
   for at in 0..count {
     proof icons_keep_to_their_lines(grid, at, lines)
+    spec place = grid.place(at)
+    prove every earlier in 0..at {
+      place.x > row[earlier].place.x + grid.pattern.icon_width
+        or place.y > row[earlier].place.y + grid.pattern.icon_height
+    } by {
+      icons_never_touch(grid, earlier, at)
+    }
+
     amount = if at < tally.whole { unit } else { tally.left_over }
     row.push(Figure { place: grid.place(at), amount })
   }
