@@ -17,10 +17,14 @@ pub spec fn Area.is_clear_of(self, other: Area) -> Bool {
   @right <= other.left or other.right <= @left or @bottom <= other.top or other.bottom <= @top
 }
 
-// `areas` has an item for each thing that's been drawn, in order.
+// An icon on the page: the number of its stamp, and how much of a unit it shows.
+pub spec data DrawnIcon { stamp: Int, amount: Int, unit: Int }
+
+// `areas` has an item for each thing that's been drawn, in order, and `icons` for each icon.
 pub type Canvas {
   pub readonly width: Measure,
   pub readonly areas: ProofOnly<List<Area>> = proof_only([]),
+  pub readonly icons: ProofOnly<List<DrawnIcon>> = proof_only([]),
   body: Html = "",
 }
   // Nothing leaves the page. Its bottom is only known at the end, so `finish` sees to that.
@@ -50,11 +54,13 @@ pub fn Canvas.add_icon(edit self, stamp: Stamp, amount: Amount, unit: Unit, at: 
   spec area = area_at(at.x, at.y, stamp.icon.width, stamp.icon.height)
   proved require @has_room_for(area)
   claim @areas == old @areas + [area]
+  claim @icons == old @icons + [DrawnIcon { stamp: stamp.number, amount, unit }]
   claim before Stamp.whole(_, place) { place == at and amount == unit }
   claim before Stamp.partial(_, place, _) { place == at and amount != unit }
   claim Stamp.whole.calls.size + Stamp.partial.calls.size == 1
 
   @areas = proof_only(@areas + [area])
+  @icons = proof_only(@icons + [DrawnIcon { stamp: stamp.number, amount, unit }])
   if amount == unit {
     @body.add(stamp.whole(at))
   } else {

@@ -1,6 +1,6 @@
 // Lays a chart out on its page, from top to bottom.
 import ./amounts { Amount }
-import ./canvas { Canvas }
+import ./canvas { Canvas, DrawnIcon }
 import ./charts { Chart, Row, Series, Style }
 import ./grid { Place }
 import ./lettering { Font }
@@ -23,6 +23,20 @@ pub fn draw(chart: Chart) -> Text {
 }
 
 fn lay_out(chart: Chart) -> Page {
+  spec room = chart.width - 2 * margin - label_width(chart) - label_gap
+  claim fails == any series in chart.series { room < panels.pattern_of(series).width_of(1) }
+  claim if succeeds { result.canvas.width == chart.width }
+
+  // Each series is arranged in all the room beside the labels.
+  claim if succeeds {
+    result.panels.size == chart.series.size and every at, series in chart.series {
+      panels.arrange(series, room) returns panel and identical(panel, result.panels[at])
+    }
+  }
+
+  // Each of their figures is drawn once, and there are no other icons but those in the keys.
+  claim if succeeds { result.canvas.icons == icons_of_page(result.panels) }
+
   var page = Page {
     canvas: Canvas(chart.width),
     label_width: label_width(chart),
@@ -32,6 +46,14 @@ fn lay_out(chart: Chart) -> Page {
 
   page.add_paragraph(chart.title, :title)
   for index, series in chart.series {
+    invariant page.canvas.width == chart.width and page.label_width == label_width(chart)
+    invariant page.panels.size == index and page.canvas.icons == icons_of_page(page.panels)
+    invariant every at in 0..index {
+      panels.arrange(chart.series[at], room) returns panel and identical(panel, page.panels[at])
+    }
+
+    invariant every at in 0..index { room >= panels.pattern_of(chart.series[at]).width_of(1) }
+
     page.start_section()
     page.add_series(series, number: index + 1)
   }
@@ -42,6 +64,34 @@ fn lay_out(chart: Chart) -> Page {
   }
 
   page
+}
+
+// The icons that a page should have, in order. The first series has stamp 1, and so on.
+spec fn icons_of_page(arranged: [Panel]) -> [DrawnIcon] {
+  last = arranged.last() else return []
+  icons_of_page(arranged[..arranged.size - 1]) + icons_of_series(last, stamp: arranged.size)
+}
+
+spec fn icons_of_series(panel: Panel, stamp: Int) -> [DrawnIcon] {
+  panel.rows.flat_map(row => icons_of_row(row, stamp, panel.unit)) + icons_of_key(panel, stamp)
+}
+
+spec fn icons_of_row(row: [Figure], stamp: Int, unit: Int) -> [DrawnIcon] {
+  row.map(figure => DrawnIcon { stamp, amount: figure.amount, unit })
+}
+
+// A whole icon, and then exactly half of one if any figure is partial and the unit can be halved.
+spec fn icons_of_key(panel: Panel, stamp: Int) -> [DrawnIcon] {
+  whole = DrawnIcon { stamp, amount: panel.unit, unit: panel.unit }
+  has_partial = any row in panel.rows {
+    any figure in row { figure.amount < panel.unit }
+  }
+
+  if has_partial and panel.unit % 2 == 0 {
+    [whole, DrawnIcon { ..whole, amount: panel.unit / 2 }]
+  } else {
+    [whole]
+  }
 }
 
 // All series share one column of labels, so that their icons line up. A label wraps if it needs
@@ -61,7 +111,13 @@ fn label_width(chart: Chart) -> Int {
 }
 
 // `right` is where the right margin starts, and `y` is the bottom of what's been drawn.
-type Page { canvas: Canvas, label_width: Int, right: Int, y: Int }
+type Page {
+  canvas: Canvas,
+  label_width: Int,
+  right: Int,
+  y: Int,
+  panels: ProofOnly<List<Panel>> = proof_only([]),  // one for each series that's been drawn
+}
   claim @label_width >= 0 and @right == @canvas.width - margin and @y >= margin
   claim every area in @canvas.areas { area.bottom <= @y }
 
@@ -78,6 +134,15 @@ fn Page.add_paragraph(edit self, text: Str, font: Font) {
 }
 
 fn Page.add_series(edit self, series: Series, number: Int) {
+  spec room = old (@right - @icons_left())
+  claim fails == (room < panels.pattern_of(series).width_of(1))
+  claim @label_width == old @label_width and @right == old @right
+  claim if succeeds {
+    panels.arrange(series, room) returns arranged
+      and identical(@panels, old @panels + [arranged])
+      and @canvas.icons == old @canvas.icons + icons_of_series(arranged, number)
+  }
+
   panel = panels.arrange(series, @right - @icons_left())
   stamp = Stamp { number, icon: series.icon, color: series.style.color }
   @canvas.define(stamp)
@@ -86,11 +151,16 @@ fn Page.add_series(edit self, series: Series, number: Int) {
   // Rows are further apart than the lines of one row, at any size of icon.
   row_gap = panel.grid.pattern.line_gap() + row_padding
   for index, row in series.rows {
+    invariant @canvas.icons
+      == old @canvas.icons
+        + panel.rows[..index].flat_map(figures => icons_of_row(figures, number, panel.unit))
+
     @y += row_gap
     @add_row(row, panel.rows[index], panel.unit, stamp)
   }
 
   @add_key(panel, series.style, stamp)
+  @panels = proof_only(@panels + [panel])
 }
 
 // The label and value go beside the first line of icons.
@@ -98,6 +168,17 @@ fn Page.add_row(edit self, row: Row, figures: [Figure], unit: Unit, stamp: Stamp
   proved require @icons_left() <= @right
   proved require panels.are_placed_apart(figures, stamp.icon, @right - @icons_left())
   claim @label_width == old @label_width and @right == old @right
+  claim @canvas.icons == old @canvas.icons + icons_of_row(figures, stamp.number, unit)
+
+  // The row is below all that came before it, and its icons keep the places that they were given.
+  spec first = old @canvas.areas.size
+  claim @canvas.areas.size == first + figures.size + 2
+  claim every at in first..@canvas.areas.size { @canvas.areas[at].top >= old @y }
+  claim every at, figure in figures {
+    @canvas.areas[first + at].left == @icons_left() + figure.place.x
+      and @canvas.areas[first + at].top - figure.place.y
+        == @canvas.areas[first].top - figures[0].place.y
+  }
 
   label = Font.label.paragraph(row.label, @label_width)
   value = Font.small.paragraph(amounts.format(row.value), @label_width)
@@ -107,6 +188,14 @@ fn Page.add_row(edit self, row: Row, figures: [Figure], unit: Unit, stamp: Stamp
   origin = Place { x: @icons_left(), y: band.icon_top() }
   var bottom = band.bottom()
   for index, figure in figures {
+    invariant @canvas.icons
+      == old @canvas.icons + icons_of_row(figures[..index], stamp.number, unit)
+    invariant @canvas.areas.size == first + index
+    invariant every at in 0..index {
+      @canvas.areas[first + at].left == origin.x + figures[at].place.x
+        and @canvas.areas[first + at].top == origin.y + figures[at].place.y
+    }
+
     invariant bottom >= band.bottom()
     invariant every area in @canvas.areas { area.bottom <= bottom }
     invariant every area in @canvas.areas { area.bottom <= @y or area.left >= origin.x }
@@ -137,13 +226,15 @@ fn Page.add_row(edit self, row: Row, figures: [Figure], unit: Unit, stamp: Stamp
 fn Page.add_key(edit self, panel: Panel, style: Style, stamp: Stamp) {
   proved require margin + stamp.icon.width <= @right
   claim @label_width == old @label_width and @right == old @right
+  claim @canvas.icons == old @canvas.icons + icons_of_key(panel, stamp.number)
 
   @y += rule_gap
   @canvas.add_rule(margin, @right, @y)
   @y += rule_gap
 
   var left = margin, top = @y
-  for amount in key_amounts(panel) {
+  for index, amount in key_amounts(panel) {
+    invariant @canvas.icons == old @canvas.icons + icons_of_key(panel, stamp.number)[..index]
     invariant left >= margin and margin <= top <= @y
     invariant every area in @canvas.areas { area.bottom <= @y }
     invariant every area in @canvas.areas {

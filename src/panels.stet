@@ -83,7 +83,7 @@ pub fn arrange(series: Series, width: Int) -> Panel {
   }
 }
 
-fn pattern_of(series: Series) -> Pattern {
+pub fn pattern_of(series: Series) -> Pattern {
   Pattern {
     icon_width: series.icon.width,
     icon_height: series.icon.height,
