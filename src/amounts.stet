@@ -74,6 +74,7 @@ fn value_of(digits: Str) -> i128 { digits.to_int() else panic("18 digits fit in 
 // Writes an amount in full, as in "1,200.5".
 pub fn format(amount: Amount) -> Text {
   claim amount_of(result) == amount
+  claim not result.is_empty() and every byte in result.bytes { byte is '0'..='9' | ',' | '.' }
 
   // It has commas between the thousands, and no more decimal places than it needs.
   claim result.cut('.').0 == decimal_with_commas(amount / one)

@@ -20,11 +20,13 @@ pub spec fn Area.is_clear_of(self, other: Area) -> Bool {
 // An icon on the page: the number of its stamp, and how much of a unit it shows.
 pub spec data DrawnIcon { stamp: Int, amount: Int, unit: Int }
 
-// `areas` has an item for each thing that's been drawn, in order, and `icons` for each icon.
+// `areas` has an item for each thing that's been drawn, in order. `icons` has one for each icon,
+// and `texts` for each paragraph.
 pub type Canvas {
   pub readonly width: Measure,
   pub readonly areas: ProofOnly<List<Area>> = proof_only([]),
   pub readonly icons: ProofOnly<List<DrawnIcon>> = proof_only([]),
+  pub readonly texts: ProofOnly<List<Text>> = proof_only([]),
   body: Html = "",
 }
   // Nothing leaves the page. Its bottom is only known at the end, so `finish` sees to that.
@@ -72,11 +74,13 @@ pub fn Canvas.add_text(edit self, paragraph: Paragraph, at: Place) {
   spec area = area_at(at.x, at.y, paragraph.width, paragraph.height())
   proved require @has_room_for(area)
   claim @areas == old @areas + [area]
+  claim @texts == old @texts + [paragraph.text]
   claim before svg.text(_, font, place) {
     place.x == area.left and area.top <= place.y and place.y + font.line_height <= area.bottom
   }
 
   @areas = proof_only(@areas + [area])
+  @texts = proof_only(@texts + [paragraph.text])
   font = paragraph.font
   for index, line in paragraph.lines {
     @body.add(svg.text(line, font, Place { x: at.x, y: at.y + index * font.line_height }))

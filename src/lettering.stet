@@ -33,13 +33,14 @@ fn advance(letter: Str) -> Int {
 
 // Text that's been broken into lines. Only a line of a single letter can be wider than `width`.
 pub type Paragraph {
+  pub readonly text: ProofOnly<Text>,
   pub readonly font: Font,
   pub readonly lines: List<Text>,
   pub readonly width: Int,
 }
 
 pub fn Font.paragraph(self, text: Str, room: Int) -> Paragraph {
-  claim result.width == min(@width(text), room)
+  claim result.text == text and result.width == min(@width(text), room)
 
   width = @width(text)
   lines: List<Text> = if text.is_empty() {
@@ -50,7 +51,7 @@ pub fn Font.paragraph(self, text: Str, room: Int) -> Paragraph {
     @wrap(text, room)
   }
 
-  Paragraph { font: self, lines, width: min(width, room) }
+  Paragraph { text: proof_only(text), font: self, lines, width: min(width, room) }
 }
 
 pub fn Paragraph.height(self) -> Int { @lines.size * @font.line_height }

@@ -165,10 +165,16 @@ fn Page.add_series(edit self, series: Series, number: Int) {
 
 // The label and value go beside the first line of icons.
 fn Page.add_row(edit self, row: Row, figures: [Figure], unit: Unit, stamp: Stamp) {
+  proved require panels.shows(figures, row.value, unit)
   proved require @icons_left() <= @right
   proved require panels.are_placed_apart(figures, stamp.icon, @right - @icons_left())
   claim @label_width == old @label_width and @right == old @right
   claim @canvas.icons == old @canvas.icons + icons_of_row(figures, stamp.number, unit)
+
+  // Its words are its label, and then its value.
+  claim @canvas.texts.size == old @canvas.texts.size + 2
+  claim @canvas.texts[@canvas.texts.size - 2] == row.label
+  claim amounts.amount_of(@canvas.texts[@canvas.texts.size - 1]) == row.value
 
   // The row is below all that came before it, and its icons keep the places that they were given.
   spec first = old @canvas.areas.size
@@ -228,6 +234,13 @@ fn Page.add_key(edit self, panel: Panel, style: Style, stamp: Stamp) {
   claim @label_width == old @label_width and @right == old @right
   claim @canvas.icons == old @canvas.icons + icons_of_key(panel, stamp.number)
 
+  // Each of those icons has words that say how much it stands for.
+  spec first = old @canvas.texts.size
+  claim @canvas.texts.size == first + icons_of_key(panel, stamp.number).size
+  claim every at, icon in icons_of_key(panel, stamp.number) {
+    says_amount(@canvas.texts[first + at], icon.amount)
+  }
+
   @y += rule_gap
   @canvas.add_rule(margin, @right, @y)
   @y += rule_gap
@@ -235,6 +248,10 @@ fn Page.add_key(edit self, panel: Panel, style: Style, stamp: Stamp) {
   var left = margin, top = @y
   for index, amount in key_amounts(panel) {
     invariant @canvas.icons == old @canvas.icons + icons_of_key(panel, stamp.number)[..index]
+    invariant @canvas.texts.size == first + index and every at in 0..index {
+      says_amount(@canvas.texts[first + at], icons_of_key(panel, stamp.number)[at].amount)
+    }
+
     invariant left >= margin and margin <= top <= @y
     invariant every area in @canvas.areas { area.bottom <= @y }
     invariant every area in @canvas.areas {
@@ -265,7 +282,14 @@ fn key_amounts(panel: Panel) -> List<Amount> {
   if has_partial and panel.unit % 2 == 0 { [panel.unit, panel.unit / 2] } else { [panel.unit] }
 }
 
+// The words start with an equals sign, and the next of them is the amount.
+spec fn says_amount(words: [u8], amount: Int) -> Bool {
+  words.starts_with("= ") and amounts.amount_of(words[2..].cut(' ').0) == amount
+}
+
 fn key_words(amount: Amount, style: Style) -> Text {
+  claim says_amount(result, amount)
+
   noun = if amount == amounts.one { style.singular else style.counts } else { style.counts }
   "= {amounts.format(amount)} {noun}".trim_end()
 }

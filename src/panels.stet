@@ -92,7 +92,7 @@ pub fn pattern_of(series: Series) -> Pattern {
 }
 
 // The row has value / unit whole icons, rounded down, and then one for what's left over, if any.
-spec fn shows(row: [Figure], value: Int, unit: Unit) -> Bool {
+pub spec fn shows(row: [Figure], value: Int, unit: Unit) -> Bool {
   row.size == value / unit + Int(value % unit > 0) and every at, figure in row {
     figure.amount == if at < value / unit { unit } else { value % unit }
   }
