@@ -24,9 +24,23 @@ fn report(failure: Failure, message: Str) -> u8 {
   io.report(failure.exit_code, "figures: {system.unquoted_line(message)}")
 }
 
-fn would_overwrite_chart(options: Options) -> Bool {
-  (some(chart), some(out)) = (options.chart, options.out) else return false
-  io.is_same_file(chart.path(), out.path())
+// `redirected` identifies the chart file if it was given as `< FILE`, and so has no name here.
+data Source { bytes: List<u8>, redirected: io.Stat? = none }
+
+fn read_chart(options: Options) -> Source {
+  if options.chart is none and io.open_stdin() is some(file) {
+    return Source { bytes: file.read_all(), redirected: file.stat() }
+  }
+
+  Source { bytes: io.reader_or_stdin(options.chart?.path()).read_all() }
+}
+
+fn would_overwrite_chart(options: Options, source: Source) -> Bool {
+  out = options.out else return false
+  if options.chart is some(chart) { return io.is_same_file(chart.path(), out.path()) }
+  source.redirected is some(input)
+    and io.stat(out.path()) is some(old_out)
+    and input.is_same_file(old_out)
 }
 
 fn draw(source: [u8]) -> Text {
@@ -40,17 +54,19 @@ fn draw(source: [u8]) -> Text {
 }
 
 fn main() -> u8 {
-  options = cli.read<Options>("figures") catch e { return cli.report(e) }
-  source = io.reader_or_stdin(options.chart?.path()).read_all() catch e {
-    return report(:cannot_read, "{e}")
-  }
+  // Nothing is saved or printed for a chart that has a mistake, or over the chart file.
+  claim before io.save_or_print(_, _) { draw returned _ and would_overwrite_chart returned false }
+  claim if io.save_or_print failed _ or draw failed _ { result != 0 }
 
-  is_same = would_overwrite_chart(options) catch e { return report(:cannot_save, "{e}") }
+  options = cli.read<Options>("figures") catch e { return cli.report(e) }
+  source = read_chart(options) catch e { return report(:cannot_read, "{e}") }
+
+  is_same = would_overwrite_chart(options, source) catch e { return report(:cannot_save, "{e}") }
   if is_same {
     return cli.report(cli.invalid("figures", "--out is the chart file itself"))
   }
 
-  picture = draw(source) catch mistake {
+  picture = draw(source.bytes) catch mistake {
     return report(:bad_chart, "line {mistake.line}: {mistake.message}")
   }
 

@@ -29,7 +29,11 @@ expect_exit 0 "$PROGRAM" -o piped.svg < chart
 diff printed.svg piped.svg
 
 expect_exit 2 "$PROGRAM" chart -o chart
-expect_text chart Wedges
+expect_text chart 'series: Wedges'
+expect_exit 2 "$PROGRAM" -o chart < chart
+expect_text chart 'series: Wedges'
+expect_exit 0 "$PROGRAM" -o piped.svg < chart
+diff printed.svg piped.svg
 
 expect_exit 2 "$PROGRAM" missing
 expect_text err 'no such file or folder'
