@@ -29,6 +29,17 @@ test "every setting is read" {
     == ["#1 Ward: east/1,200.5", "a=b/3"]
 }
 
+test "settings that are left out have the README's defaults" {
+  chart = parse("{start}a = 1")
+  series = chart.series[0]
+  expect (chart.width, series.icon.width, series.style.block, series.style.lines) == (800, 32, 5, 2)
+}
+
+test "the palette starts again when it runs out" {
+  colors = parse("{start}a = 1\n".repeat(7)).series.map(series => series.style.color)
+  expect Set.of(colors).size == 5 and colors[5..] == colors[..2]
+}
+
 test "each series starts afresh" {
   chart = parse("{start}size: 8\nblock: 2\na = 1\n{start}size: 12\nb = 2")
   expect chart.series.map(series => series.icon.width) == [8, 12]
@@ -54,6 +65,33 @@ test "a line that's out of place is reported" {
   expect complaint("{start}colour: #000") == "3: there's no setting called `colour`"
   expect complaint("{start}Leeds 12") == "3: expected `setting: value` or `label = number`"
   expect complaint("series:\nhole: 0,0 1,0 1,1") == "2: a hole needs an `outline:` above it"
+}
+
+test "no setting can be given twice" {
+  on_chart = each("title: a", "note: a", "width: 9")
+  expect complaint("{on_chart}\n{on_chart}") == "2: `{on_chart.cut(':').0}` is set twice"
+}
+
+test "only a series' outlines and holes can be given twice" {
+  line = each("fill: up", "counts: a", "singular: a", "color: #123", "block: 9", "lines: 9")
+  expect complaint("{start}{line}\n{line}") == "4: `{line.cut(':').0}` is set twice"
+}
+
+test "a line that starts with a setting is never a row" {
+  expect complaint("{start}size: large = 3") == "3: expected a whole number from 1 to 10000"
+  expect complaint("{start}counts: x = 3") == "1: this series has no rows"
+}
+
+test "a color is three or six hex digits" {
+  color = each("#12", "#1234", "#12345", "#1234567", "#12g", "123")
+  expect complaint("{start}color: {color}") == "3: expected a color such as #c8452d"
+}
+
+test "a measure is a whole number from 1 to 10,000" {
+  expect parse("width: 10000\n{start}size: 1\na = 1").width == 10_000
+
+  number = each("10001", "-1", "2.5", "")
+  expect complaint("{start}lines: {number}") == "3: expected a whole number from 1 to 10000"
 }
 
 test "a bad value is reported" {

@@ -33,6 +33,16 @@ test "a hole may touch its outline, but not leave it or lie on another hole" {
   expect Icon([solid(wall), Shape { outline: wall, holes }], 40) fails :stray_hole(1)
 }
 
+test "an area under 1/10,000 of the icon's square counts as none" {
+  expect Icon([solid(box(0, 0, 100, 0.009))], 100) fails :no_ink
+  expect Icon([solid(box(0, 0, 100, 0.011))], 100).height == 1
+
+  // Each hole is 10 wide, and reaches a little below its outline.
+  wall = box(0, 0, 100, 50)
+  expect Icon([Shape { outline: wall, holes: [box(10, 40, 20, 50.09)] }], 100).width == 100
+  expect Icon([Shape { outline: wall, holes: [box(10, 40, 20, 50.11)] }], 100) fails :stray_hole(0)
+}
+
 expect Icon([solid(box(-1e308, 0, 1e308, 1))], 40) fails :too_large
 
 test "any drawing is refused, or lies in its box and can be cut" (

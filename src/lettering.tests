@@ -1,3 +1,10 @@
+test "text gets at least the room that it takes in Helvetica" {
+  // In thousandths of the size, a W is 944 wide and a bold b is 611. A Chinese letter is square.
+  expect Font.label.width("W".repeat(1000)) >= 944 * 14
+  expect Font.title.width("b".repeat(1000)) >= 611 * 28
+  expect Font.label.width("家".repeat(1000)) >= 1000 * 14
+}
+
 test "text wraps at spaces where it can" {
   expect Font.label.paragraph("", 100).lines.is_empty()
   expect Font.label.paragraph("Old Town", 100).lines == ["Old Town"]

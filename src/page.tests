@@ -49,6 +49,11 @@ test "the title, names, values and note are written, and escaped" {
   expect drawn.contains(">{text}</text>")
 }
 
+test "a character that XML forbids doesn't spoil the file" {
+  forbidden = each("\u{0}", "\u{1b}", "\u{ffff}")
+  expect picture("{wedges}a{forbidden}b = 1").contains(">a\u{fffd}b</text>")
+}
+
 test "a long label wraps, and leaves the icons their room" {
   drawn = picture("{wedges}{"word ".repeat(40)}= 925")
   expect drawn.count(">word word word") == 10
@@ -82,6 +87,19 @@ test "the key gives the unit, and half of it if an icon is cut" {
 test "the key has a word for just one, and can do without any" {
   expect picture("{wedges}counts: people\nsingular: person\nLeeds = 3").contains(">= 1 person<")
   expect picture("{wedges}Leeds = 3").contains(">= 1<")
+}
+
+test "any amount but one is plural" {
+  people = "{wedges}counts: people\nsingular: person\n"
+  expect picture("{people}Leeds = 30").contains(">= 5 people<")
+  expect picture("{people}Leeds = 0.3").contains(">= 0.1 people<")
+  expect picture("{people}Leeds = 19").contains(">= 1 person<")  // This is half of the unit.
+}
+
+test "the key leaves out a half that would need a 19th decimal place" {
+  drawn = picture("width: 1000\n{wedges}Leeds = 0.000000000000000049")
+  expect drawn.contains(">= 0.000000000000000005<") and drawn.count(">= ") == 1
+  expect drawn.count("<clipPath") == 1
 }
 
 const town: Str = embed "../examples/town.chart"
