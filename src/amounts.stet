@@ -83,8 +83,6 @@ pub fn format(amount: Amount) -> Text {
   whole = Int(amount / one).with_commas()
   fraction = Int(amount % one)
   proof decimal_without_commas(amount / one)
-  proof decimal_back(amount / one)
-  proof cut_at_point(whole, [])
   if fraction == 0 { return whole }
 
   padded = fraction.zero_pad(max_digits)

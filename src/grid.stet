@@ -101,6 +101,22 @@ pub proof fn icons_never_touch(grid: Grid, earlier: Size, later: Size) {
   spec second = grid.place(later)
   claim (second.y == first.y and second.x > first.x + grid.pattern.icon_width)
     or second.y > first.y + grid.pattern.icon_height
+
+  // The later icon is further on in its block, or its block is on its line, or its line is lower.
+  // The prover finds this by itself only after a long search.
+  spec first_block = earlier / grid.pattern.block
+  spec second_block = later / grid.pattern.block
+  counting_keeps_order(earlier, later, grid.pattern.block)
+  counting_keeps_order(first_block, second_block, grid.blocks_per_line)
+  prove if first_block / grid.blocks_per_line < second_block / grid.blocks_per_line {
+    second.y >= first.y + grid.pattern.line_step()
+  }
+}
+
+proof fn counting_keeps_order(low: Size, high: Size, group: Measure) {
+  claim if low < high {
+    low / group < high / group or (low / group == high / group and low % group < high % group)
+  }
 }
 
 // As many icons as some lines hold stay within those lines, and any more don't.

@@ -46,7 +46,6 @@ fn lay_out(chart: Chart) -> Page {
 
   page.add_paragraph(chart.title, :title)
   for index, series in chart.series {
-    invariant page.canvas.width == chart.width and page.label_width == label_width(chart)
     invariant page.panels.size == index and page.canvas.icons == icons_of_page(page.panels)
     invariant every at in 0..index {
       panels.arrange(chart.series[at], room) returns panel and identical(panel, page.panels[at])
@@ -194,28 +193,12 @@ fn Page.add_row(edit self, row: Row, figures: [Figure], unit: Unit, stamp: Stamp
   origin = Place { x: @icons_left(), y: band.icon_top() }
   var bottom = band.bottom()
   for index, figure in figures {
-    invariant @canvas.icons
-      == old @canvas.icons + icons_of_row(figures[..index], stamp.number, unit)
+    // What's been drawn is above the row or right of its labels, so their column is still free.
+    invariant every area in @canvas.areas { area.bottom <= @y or area.left >= origin.x }
     invariant @canvas.areas.size == first + index
     invariant every at in 0..index {
       @canvas.areas[first + at].left == origin.x + figures[at].place.x
         and @canvas.areas[first + at].top == origin.y + figures[at].place.y
-    }
-
-    invariant bottom >= band.bottom()
-    invariant every area in @canvas.areas { area.bottom <= bottom }
-    invariant every area in @canvas.areas { area.bottom <= @y or area.left >= origin.x }
-    invariant every area in @canvas.areas {
-      every later in index..figures.size {
-        area.is_clear_of(
-          canvas.area_at(
-            origin.x + figures[later].place.x,
-            origin.y + figures[later].place.y,
-            stamp.icon.width,
-            stamp.icon.height,
-          )
-        )
-      }
     }
 
     at = Place { x: origin.x + figure.place.x, y: origin.y + figure.place.y }
@@ -247,13 +230,13 @@ fn Page.add_key(edit self, panel: Panel, style: Style, stamp: Stamp) {
 
   var left = margin, top = @y
   for index, amount in key_amounts(panel) {
-    invariant @canvas.icons == old @canvas.icons + icons_of_key(panel, stamp.number)[..index]
     invariant @canvas.texts.size == first + index and every at in 0..index {
       says_amount(@canvas.texts[first + at], icons_of_key(panel, stamp.number)[at].amount)
     }
 
     invariant left >= margin and margin <= top <= @y
-    invariant every area in @canvas.areas { area.bottom <= @y }
+
+    // What's been drawn is above this entry or to its left.
     invariant every area in @canvas.areas {
       area.bottom <= top or (left > margin and area.right <= left)
     }
