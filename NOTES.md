@@ -10,7 +10,7 @@
 2. A partial icon shows its fraction by area. Holes aren't ink, and ink where outlines overlap counts once.
 3. The unit always lets the longest row fit: no icon leaves the page or goes onto a line too many.
 4. The unit that's chosen is a round number, and the key says what it is.
-5. All icons in a series are the same size, and none covers another.
+5. All icons in a series are its own drawing at the same size, and none covers another, or any text.
 6. A mistake in the chart file is reported, and never drawn as a wrong chart.
 
 ## Other rules

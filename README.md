@@ -42,11 +42,31 @@ Each series gets its own unit. It's the smallest of 1, 2 or 5 times a power of t
 
 ## What's proved, and what's tested
 
+The proofs cover every run that finishes. They don't rule out a crash, such as running out of memory.
+
+Proved, for numbers (src/amounts.stet):
+- A number is accepted just when it's well formed, and is read as its digits say. It's written with digits that say the same amount, commas between the thousands, and no spare zeros at the end.
+
 Proved, for the layout of any series (src/units.stet, src/grid.stet and src/panels.stet):
-- The unit is round, and lets every row fit. Given how many icons a row can hold and the series' last decimal place, it's the smallest that does. Finding those two is only tested.
+- The unit is round, and lets every row fit. It's the smallest that does, from the last decimal place that the series uses, or from 1 if its values are whole.
 - A row has its value divided by the unit, rounded down, in whole icons. One more stands for exactly what's left over, if anything is.
-- Every icon is within the width and the lines that the series has, and no two in a row touch. The layout is refused only if a single block is too wide.
+- Icons come in blocks of the size that was asked for, and a line holds as many blocks as fit.
+- Every icon is within the width and the lines that the series has, and no two in a row touch.
+
+Proved, for the page of any chart (src/page.stet and src/canvas.stet):
+- Each of those icons is drawn once, in order, at its place in its row, and with the number of its own series' icon. The only others are in the keys.
+- No icon, text or dividing line leaves the page or covers another, and each row is below the one before. This is about their boxes. That the ink and the letters stay in those boxes is only tested, and the width of text is an estimate.
+- A key has a whole icon, and half of one if the series has a partial icon and the unit can be halved. Each is given words with the amount that it stands for, and each row is given its label and its value.
+- A chart that's been read is refused only if a single block is too wide for the room beside the labels.
+
+Proved, for the command (src/main.stet):
+- No picture is saved or printed until the whole chart has been drawn and `-o` has been checked against the chart file. That check itself is only tested. A mistake in the chart, or a failure to save, never exits with 0.
+
+The page's proofs stop at the canvas, which keeps a proof-only record of what it's asked to draw. It's proved to write each icon once, at that place, as whole or partial. The rest of the way from that record to the SVG's text is only tested.
 
 Only tested:
-- Measuring the ink and finding the cut. These use floating point, and are compared with a separate scan of random drawings that have holes, overlaps and crossings.
-- Reading the chart file, placing rows and text on the page, the key, and writing the SVG, including that a series' icons are all the same size. test/picture.py reads the SVG of random charts, and checks the counts, the blocks, the fit and the ink.
+- Measuring the ink, and finding the cut for a partial icon's share. These use floating point, and are compared with a separate scan of random drawings that have holes, overlaps and crossings.
+- Reading the chart file, apart from a row's number, and reporting its mistakes by line.
+- Measuring and wrapping text, the width of the labels' column, and the title, headings, note and the key's nouns.
+- Writing the SVG, including that each series' number leads to its own drawing, at one size and in its color, and each partial icon to its own cut. test/picture.py reads the SVG of random charts with several series, long text and narrow pages. It checks the icons, the counts, the blocks, the ink, the text and the key, and that nothing is covered or off the page.
+- That `-o` replaces its file completely or not at all, under simulated crashes and disk failures.
