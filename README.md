@@ -60,13 +60,13 @@ Proved, for the page of any chart (src/page.stet and src/canvas.stet):
 - A chart that's been read is refused only if a single block is too wide for the room beside the labels.
 
 Proved, for the command (src/main.stet):
-- No picture is saved or printed until the whole chart has been drawn and `-o` has been checked against the chart file. That check itself is only tested. A mistake in the chart, or a failure to save, never exits with 0.
+- The call that saves or prints the picture is made only after the whole chart has been drawn and `-o` has been checked against the chart file. That check itself is only tested. A mistake in the chart, or a failure to save, never exits with 0.
 
-The page's proofs stop at the canvas, which keeps a proof-only record of what it's asked to draw. It's proved to write each icon once, at that place, as whole or partial. The rest of the way from that record to the SVG's text is only tested.
+The page's proofs stop at the canvas, which keeps a proof-only record of what it's asked to draw. It's proved to make one SVG element for each icon, at that place, and a whole one just when the icon stands for the unit. The rest of the way from that record to the SVG's text is only tested.
 
 Only tested:
 - Measuring the ink, and finding the cut for a partial icon's share. These use floating point, and are compared with a separate scan of random drawings that have holes, overlaps and crossings.
-- Reading the chart file, apart from a row's number, and reporting its mistakes by line.
+- Reading the chart file, including picking out each row's number, and reporting its mistakes by line.
 - Measuring and wrapping text, the width of the labels' column, and the title, headings, note and the key's nouns.
 - Writing the SVG, including that each series' number leads to its own drawing, at one size and in its color, and each partial icon to its own cut. test/picture.py reads the SVG of random charts with several series, long text and narrow pages. It checks the icons, the counts, the blocks, the ink, the text and the key, and that nothing is covered or off the page.
 - That `-o` replaces its file completely or not at all, under simulated crashes and disk failures.
