@@ -42,6 +42,13 @@ test "files that can't be used are reported" with scenarios {
   })
 }
 
+test "a chart that's piped in isn't replaced by its picture" with scenarios {
+  with_tool(() => {
+    expect run_command("-o chart", input: chart).exit_code == 2
+    expect read_file("chart") == chart
+  })
+}
+
 test "whatever fails, the picture is the old one or the new one" with scenarios {
   with_tool(() => check_all_or_nothing("chart -o old.svg"))
 }
