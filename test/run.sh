@@ -28,12 +28,27 @@ diff printed.svg saved.svg
 expect_exit 0 "$PROGRAM" -o piped.svg < chart
 diff printed.svg piped.svg
 
-expect_exit 2 "$PROGRAM" chart -o chart
-expect_text chart 'series: Wedges'
-expect_exit 2 "$PROGRAM" -o chart < chart
-expect_text chart 'series: Wedges'
-expect_exit 0 "$PROGRAM" -o piped.svg < chart
-diff printed.svg piped.svg
+# However the chart arrives, and whichever of its names -o is given, it's kept. Another file is
+# replaced, even if it's just as long as the chart.
+cp chart original
+ln -s chart soft
+ln chart hard
+for command in '"$PROGRAM" chart' '"$PROGRAM" < chart' '"$PROGRAM" /dev/stdin < chart' \
+  'cat chart | "$PROGRAM"' 'cat chart | "$PROGRAM" /dev/stdin'
+do
+  for name in chart ./chart soft hard; do
+    expect_exit 2 sh -c "$command -o $name"
+    diff original "$name"
+  done
+
+  tr 9 8 < chart > other
+  expect_exit 0 sh -c "$command -o other"
+  diff printed.svg other
+done
+
+# An empty file isn't taken for the chart when nothing arrives.
+: > empty.svg
+expect_exit 1 sh -c ': | "$PROGRAM" -o empty.svg'
 
 expect_exit 2 "$PROGRAM" missing
 expect_text err 'no such file or folder'
