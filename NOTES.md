@@ -25,4 +25,4 @@
 - An icon's box is the bounds of its corners, so any padding in the original drawing is dropped.
 - A setting that's unknown, or given twice, is refused. A line that starts with a setting's name and a colon is never a row.
 - Labels wrap at about a fifth of the page. Text is measured as Helvetica or Arial, so a wider font or script can run a little over.
-- `-o` replaces its file completely or not at all, and refuses to name the chart file, even one that was given as `< FILE`.
+- `-o` replaces its file completely or not at all, and refuses to name the chart file or an exact copy of it, even if the chart was given as `< FILE` or through a pipe.

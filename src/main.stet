@@ -37,10 +37,14 @@ fn read_chart(options: Options) -> Source {
 
 fn would_overwrite_chart(options: Options, source: Source) -> Bool {
   out = options.out else return false
-  if options.chart is some(chart) { return io.is_same_file(chart.path(), out.path()) }
-  source.redirected is some(input)
-    and io.stat(out.path()) is some(old_out)
-    and input.is_same_file(old_out)
+  old_out = io.stat(out.path()) else return false
+  if options.chart is some(chart) and io.is_same_file(chart.path(), out.path()) { return true }
+  if source.redirected is some(input) and input.is_same_file(old_out) { return true }
+
+  // A pipe doesn't say where its chart came from, so that file is known by what it holds.
+  old_out.kind is :file
+    and 0 < old_out.size == source.bytes.size
+    and io.read(out.path()) == source.bytes
 }
 
 fn draw(source: [u8]) -> Text {
@@ -63,7 +67,7 @@ fn main() -> u8 {
 
   is_same = would_overwrite_chart(options, source) catch e { return report(:cannot_save, "{e}") }
   if is_same {
-    return cli.report(cli.invalid("figures", "--out is the chart file itself"))
+    return cli.report(cli.invalid("figures", "--out is the chart file, or a copy of it"))
   }
 
   picture = draw(source.bytes) catch mistake {
