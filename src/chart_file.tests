@@ -51,6 +51,11 @@ test "a file from Windows is read" {
   expect parse("\u{feff}{start}a = 1\n".replace("\n", "\r\n")).series.size == 1
 }
 
+test "rows that were pasted with carriage returns stay apart" {
+  rows = parse("{start}Leeds = 1200\rYork = 900\rHull = 3\n").series[0].rows
+  expect rows.map(row => row.label) == ["Leeds", "York", "Hull"]
+}
+
 fn complaint(text: Str) -> Text {
   _ = parse(text) catch mistake { return "{mistake.line}: {mistake.message}" }
   "no complaint"
