@@ -61,6 +61,18 @@ fn complaint(text: Str) -> Text {
   "no complaint"
 }
 
+// Unicode says that a line has to end at each of these.
+const endings: List<Text> = ["\n", "\r\n", "\r", "\u{b}", "\u{c}", "\u{85}", "\u{2028}", "\u{2029}"]
+
+test "a chart is read the same, however its lines end" {
+  (usual, odd) = (each(endings), each(endings))
+  lines = ["title: a", "series: b", "outline: 0,0 1,0 1,1", "// c", "d = 1", "e = 2", "counts: f"]
+  split = each(1..lines.size)
+  text = "{lines[..split].join(usual)}{odd}{lines[split..].join(usual)}{usual}"
+  expect parse(text) == parse(lines.join("\n"))
+  expect complaint("{text}g = -1") == "8: icons can't show a negative number"
+}
+
 test "a line that's out of place is reported" {
   expect complaint("") == "1: the file ends with no `series:` line"
   expect complaint("a = 1") == "1: a row needs a `series:` line above it"
