@@ -23,6 +23,7 @@
 - An outline that crosses itself is filled by the even-odd rule, so a five-line star has an empty middle.
 - A hole may touch its outline, but is refused if it reaches outside it or overlaps another of its holes. So is an icon with no ink. In both cases, an area under 1/10,000 of `size` squared counts as none.
 - An icon's box is the bounds of its corners, so any padding in the original drawing is dropped.
+- A line ends at any of Unicode's line breaks, such as a lone CR or a word processor's soft return.
 - A setting that's unknown, or given twice, is refused. A line that starts with a setting's name and a colon is never a row.
 - Labels wrap at about a fifth of the page. Text is measured as Helvetica or Arial, so a wider font or script can run a little over.
 - `-o` replaces its file completely or not at all, and refuses to name the chart file or an exact copy of it, even if the chart was given as `< FILE` or through a pipe.

@@ -12,9 +12,13 @@ type SeriesSetting = outline | hole | fill | counts | singular | color | size | 
 // Series that name no color take these in turn.
 const palette: List<Color> = ["#c8452d", "#1f6f8b", "#3b7a45", "#b9801a", "#6b4c8a"]
 
-pub fn parse(text: Str) -> Chart {
+// Besides LF, these end a line in text that's pasted from a spreadsheet or a word processor.
+const line_endings: List<Text> = ["\r\n", "\r", "\u{b}", "\u{c}", "\u{85}", "\u{2028}", "\u{2029}"]
+
+pub fn parse(source: [u8]) -> Chart {
   var reader = Reader {}
-  lines = text.trim_prefix("\u{feff}").lines()
+  text = decode(source)
+  lines = text.lines()  // This drops a byte order mark.
   for index, padded in lines {
     line = unicode.trim(padded)
     if not line.is_empty() and not line.starts_with("//") { reader.add(line, index + 1) }
@@ -26,6 +30,20 @@ pub fn parse(text: Str) -> Chart {
   }
 
   reader.chart
+}
+
+// Returns the file's text, with LF for each of its line endings.
+fn decode(source: [u8]) -> Text {
+  var bytes = copy source
+  for ending in line_endings { bytes = bytes.replace(ending, "\n") }
+
+  for index, line in bytes.split('\n').list() {
+    if line.utf8() is none {
+      fail Mistake { line: index + 1, message: "this line isn't UTF-8" }
+    }
+  }
+
+  bytes.into_text() else panic("every line is UTF-8")
 }
 
 // `given` has the settings of the chart or series that's being read, so that none is set twice.

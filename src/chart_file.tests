@@ -71,6 +71,7 @@ test "a chart is read the same, however its lines end" {
   text = "{lines[..split].join(usual)}{odd}{lines[split..].join(usual)}{usual}"
   expect parse(text) == parse(lines.join("\n"))
   expect complaint("{text}g = -1") == "8: icons can't show a negative number"
+  expect parse(concat([text, [0xe9]])) fails Mistake { line: 8, .. }
 }
 
 test "a line that's out of place is reported" {

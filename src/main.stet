@@ -3,7 +3,6 @@ import cli
 import io
 import system
 import ./chart_file
-import ./charts { Mistake }
 import ./page
 
 // Draws a chart file as rows of little figures, in SVG.
@@ -47,15 +46,7 @@ fn would_overwrite_chart(options: Options, source: Source) -> Bool {
     and io.read(out.path()) == source.bytes
 }
 
-fn draw(source: [u8]) -> Text {
-  for index, line in source.split('\n').list() {
-    if line.utf8() is none {
-      fail Mistake { line: index + 1, message: "this line isn't UTF-8" }
-    }
-  }
-
-  page.draw(chart_file.parse(source.utf8() else panic("every line is UTF-8")))
-}
+fn draw(source: [u8]) -> Text { page.draw(chart_file.parse(source)) }
 
 fn main() -> u8 {
   // Nothing is saved or printed for a chart that has a mistake, or over the chart file.
