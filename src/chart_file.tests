@@ -133,3 +133,9 @@ test "a series that can't be drawn is reported" {
   expect complaint("{start}outline: 0,0 1,0 1,1\nhole: 2,0 3,0 3,1\na = 1")
     == "3: a hole of this outline reaches outside it, or overlaps another hole"
 }
+
+test "a hole that was copied from far across the artboard is reported" {
+  house = "series:\noutline: 50,0 100,46 88,46 88,96 12,96 12,46 0,46\n"
+  expect complaint("{house}hole: 3040,3056 3060,3056 3060,3080 3040,3080\na = 3")
+    == "2: a hole of this outline reaches outside it, or overlaps another hole"
+}
