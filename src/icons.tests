@@ -43,6 +43,26 @@ test "an area under 1/10,000 of the icon's square counts as none" {
   expect Icon([Shape { outline: wall, holes: [box(10, 40, 20, 50.11)] }], 100) fails :stray_hole(0)
 }
 
+type Offset = Int where -5000 <= it <= 5000
+type Side = Int where 1 <= it <= 30
+
+test "a hole is cut out or refused, and never shrinks its icon" (x: Offset, y: Offset, side: Side) {
+  (left, top) = each((x, y), (x, 40), (40, y), (x / 50, y / 50))
+  hole = box(F64(left), F64(top), F64(left + side), F64(top + side))
+
+  // A whisker has no area, however far it reaches.
+  whisker = ring([(50, 50), (F64(left), F64(top)), (50, 50)])
+  wall = box(0, 0, 100, 100)
+  icon = Icon([Shape { outline: wall, holes: [each(hole, whisker)] }], 100) catch problem {
+    expect problem == :stray_hole(0)
+    expect min(left, top) < 0 or max(left, top) + side > 100
+    return
+  }
+
+  outline = icon.shapes[0].outline
+  expect outline[2].x - outline[0].x >= 98
+}
+
 expect Icon([solid(box(-1e308, 0, 1e308, 1))], 40) fails :too_large
 
 test "any drawing is refused, or lies in its box and can be cut" (
