@@ -21,8 +21,8 @@
 - Rows keep their order, and each shows its exact value under its label. A row of 0 has no icons.
 - If a series has a partial icon, its key also shows half an icon, unless half the unit would need a 19th decimal place.
 - An outline that crosses itself is filled by the even-odd rule, so a five-line star has an empty middle.
-- A hole may touch its outline, but is refused if it reaches outside it or overlaps another of its holes. So is an icon with no ink. In both cases, an area under 1/10,000 of `size` squared counts as none.
-- An icon's box is the bounds of its corners, so any padding in the original drawing is dropped.
+- A hole may touch its outline, but is refused if it reaches outside it or overlaps another of its holes. So is an icon with no ink. In both cases, an area under 1/10,000 of `size` squared counts as none. Whatever its area, a hole is refused if it reaches beyond the outlines' box by more than 1/100 of its longer side.
+- An icon's box is the bounds of its corners, so any padding in the original drawing is dropped. An outline with no ink of its own still counts.
 - A line ends at any of Unicode's line breaks, such as a lone CR or a word processor's soft return.
 - A setting that's unknown, or given twice, is refused. A line that starts with a setting's name and a colon is never a row.
 - Labels wrap at about a fifth of the page. Text is measured as Helvetica or Arial, so a wider font or script can run a little over.

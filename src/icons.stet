@@ -10,6 +10,9 @@ pub const places = 4
 // An area too small to see, as a share of the square that the icon fits in.
 const speck = 0.0001
 
+// How far a hole may reach beyond the outlines' box, as a share of its longer side.
+const overhang = 0.01
+
 // The way that ink grows in a partial icon: from its left side, or from its bottom as in a bottle.
 pub type Fill = right | up
 
@@ -26,7 +29,13 @@ pub type Problem = no_ink | too_large | stray_hole(shape: Size)
 
 // Scales a drawing so that its longer side is `size` pixels.
 pub fn Icon.new(drawing: [Shape], size: Measure, fill: Fill = :right) -> Icon {
-  bounds = bounds_of(drawing)
+  // A hole that lay far off would set the scale, and so make itself look like a speck.
+  outlines = bounds_of(drawing.map(shape => shape.outline))
+  for index, shape in drawing {
+    if not shape.holes.all(hole => outlines.nearly_holds(hole)) { fail Problem.stray_hole(index) }
+  }
+
+  bounds = bounds_of(drawing.flat_map(shape => shape.rings()))
   extent = max(bounds.width, bounds.height)
   if extent == 0 { fail Problem.no_ink }
   if not extent.is_finite() { fail Problem.too_large }
@@ -65,8 +74,8 @@ pub fn Icon.window(self, share: F64) -> Window {
 
 data Bounds { top_left: Point, width: F64, height: F64 }
 
-fn bounds_of(drawing: [Shape]) -> Bounds {
-  corners = drawing.flat_map(shape => shape.rings()).flat_map(ring => ring)
+fn bounds_of(rings: [Ring]) -> Bounds {
+  corners = rings.flat_map(ring => ring)
   var low = corners.first() else fail Problem.no_ink
   var high = low
   for corner in corners {
@@ -75,6 +84,14 @@ fn bounds_of(drawing: [Shape]) -> Bounds {
   }
 
   Bounds { top_left: low, width: high.x - low.x, height: high.y - low.y }
+}
+
+fn Bounds.nearly_holds(self, ring: Ring) -> Bool {
+  slack = overhang * max(@width, @height)
+  ring.all(corner => {
+    (x, y) = (corner.x - @top_left.x, corner.y - @top_left.y)
+    -slack <= x <= @width + slack and -slack <= y <= @height + slack
+  })
 }
 
 // Takes `extent` of the drawing's own units to `size` pixels.
