@@ -102,6 +102,19 @@ test "the key leaves out a half that would need a 19th decimal place" {
   expect drawn.count("<clipPath") == 1
 }
 
+test "the key's number stays in one piece beside a wide icon" {
+  drawn = picture("""
+    width: 400
+    series:
+    size: 272
+    block: 1
+    lines: 1
+    outline: 0,0 1,0 1,1
+    UK = 950,000
+    """)
+  expect drawn.contains(">1,000,000<")
+}
+
 const town: Str = embed "../examples/town.chart"
 
 test "a damaged chart is drawn or refused, and never crashes" (position: u16, new_byte: u8?) {
