@@ -115,6 +115,28 @@ test "the key's number stays in one piece beside a wide icon" {
   expect drawn.contains(">1,000,000<")
 }
 
+test "every number stays in one piece, on the narrowest page that holds it" {
+  var value: Amount = each(1, 3, 9, 99)
+  for _ in 0..each(0..35) { value *= 10 }
+
+  size = each(1, 40)
+  width = 2 * margin + Font.small.width(amounts.format(value)) + label_gap + size
+  chart = chart_file.parse("""
+    width: {width}
+    series:
+    size: {size}
+    block: 1
+    lines: 1
+    counts: homes
+    outline: 0,0 1,0 1,1
+    = {amounts.format(value)}
+    """)
+  words = draw(chart).split_in(ascii_set("<> ")).list()
+  for number in [value] + key_amounts(panels.arrange(chart.series[0], size)) {
+    expect words.has(amounts.format(number))
+  }
+}
+
 const town: Str = embed "../examples/town.chart"
 
 test "a damaged chart is drawn or refused, and never crashes" (position: u16, new_byte: u8?) {
