@@ -20,6 +20,7 @@
 - The part that's cut from an icon is shown in pale gray, on a white page. A partial icon takes a whole place, however little ink it has.
 - Rows keep their order, and each shows its exact value under its label. A row of 0 has no icons.
 - If a series has a partial icon, its key also shows half an icon, unless half the unit would need a 19th decimal place.
+- The key's number is never broken across lines. Beside a very wide icon, it may run into the right margin.
 - An outline that crosses itself is filled by the even-odd rule, so a five-line star has an empty middle.
 - A hole may touch its outline, but is refused if it reaches outside it or overlaps another of its holes. So is an icon with no ink. In both cases, an area under 1/10,000 of `size` squared counts as none. Whatever its area, a hole is refused if it reaches beyond the outlines' box by more than 1/100 of its longer side.
 - An icon's box is the bounds of its corners, so any padding in the original drawing is dropped. An outline with no ink of its own still counts.

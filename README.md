@@ -55,7 +55,7 @@ Proved, for the layout of any series (src/units.stet, src/grid.stet and src/pane
 
 Proved, for the page of any chart (src/page.stet and src/canvas.stet):
 - Each of those icons is drawn once, in order, at its place in its row, and with the number of its own series' icon. The only others are in the keys.
-- No icon, text or dividing line leaves the page or covers another, and each row is below the one before. This is about their boxes. That the ink and the letters stay in those boxes is only tested, and the width of text is an estimate.
+- No icon, text or dividing line leaves the page or covers another, and each row is below the one before. This is about their boxes. That the ink and the letters stay in those boxes is only tested, and the width of text is an estimate. That a key's number fits on the page is checked on every run.
 - A key has a whole icon, and half of one if the series has a partial icon and the unit can be halved. Each is given words with the amount that it stands for, and each row is given its label and its value.
 - A chart that's been read is refused only if a single block is too wide for the room beside the labels.
 

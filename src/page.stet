@@ -249,13 +249,23 @@ fn Page.add_key(edit self, panel: Panel, style: Style, stamp: Stamp) {
     }
 
     words_left = left + stamp.icon.width + key_gap
-    paragraph = Font.label.paragraph(words, @right - words_left)
+    paragraph = Font.label.paragraph(words, @key_room(words_left, amount))
     band = Band { top, text_height: paragraph.height(), icon_height: stamp.icon.height }
     @canvas.add_icon(stamp, amount, panel.unit, Place { x: left, y: band.icon_top() })
     @canvas.add_text(paragraph, Place { x: words_left, y: band.text_top() })
     @y = max(@y, band.bottom())
     left += width + section_gap
   }
+}
+
+// The room for a key's words. Their number is never broken, so it may run into the margin. That's
+// always enough, since the labels' column holds a value that's at most one digit shorter.
+fn Page.key_room(self, left: Int, amount: Amount) -> Int {
+  claim left + result <= @canvas.width
+
+  room = max(@right - left, Font.label.width(amounts.format(amount)))
+  if left + room > @canvas.width { panic("the key's number fits beside its icon") }
+  room
 }
 
 // If a series has partial icons, its key shows a half too, since half the ink isn't always half
