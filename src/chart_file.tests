@@ -112,6 +112,8 @@ test "a measure is a whole number from 1 to 10,000" {
   expect complaint("{start}lines: {number}") == "3: expected a whole number from 1 to 10000"
 }
 
+expect parse("width: 1,200\n{start}a = 1").width == 1200
+
 test "a bad value is reported" {
   expect complaint("{start}a = -1") == "3: icons can't show a negative number"
   expect complaint("{start}a =") == "3: expected a number such as 1200, 1,200 or 0.75"
