@@ -174,8 +174,10 @@ fn Value.amount(self) -> amounts.Amount {
 }
 
 fn Value.measure(self) -> Measure {
-  if @text.to_int() is some(number) and Measure.of(number) is some(measure) { return measure }
-  fail @mistake("expected a whole number from 1 to 10000")
+  mistake = @mistake("expected a whole number from 1 to 10000")
+  amount = amounts.parse(@text) catch _ { fail mistake }
+  if amount % amounts.one != 0 { fail mistake }
+  Measure.of(Int(amount / amounts.one)) else fail mistake
 }
 
 fn Value.color(self) -> Color {

@@ -108,7 +108,7 @@ test "a color is three or six hex digits" {
 test "a measure is a whole number from 1 to 10,000" {
   expect parse("width: 10000\n{start}size: 1\na = 1").width == 10_000
 
-  number = each("10001", "-1", "2.5", "")
+  number = each("10001", "10,001", "999999999999999999", "-1", "2.5", "1,5", "")
   expect complaint("{start}lines: {number}") == "3: expected a whole number from 1 to 10000"
 }
 
