@@ -5,6 +5,11 @@ test "text gets at least the room that it takes in Helvetica" {
   expect Font.label.width("家".repeat(1000)) >= 1000 * 14
 }
 
+test "an emoji gets its full width, even if it's built on a digit" {
+  keycap = "{each("1", "#", "*")}\u{fe0f}\u{20e3}"
+  expect Font.label.width(keycap) == Font.label.width("🏠")
+}
+
 test "text wraps at spaces where it can" {
   expect Font.label.paragraph("", 100).lines.is_empty()
   expect Font.label.paragraph("Old Town", 100).lines == ["Old Town"]
