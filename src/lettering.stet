@@ -21,13 +21,16 @@ pub fn Font.width(self, text: Str) -> Int {
 
 // A letter's width, in thousandths of the font's size.
 fn advance(letter: Str) -> Int {
+  // An emoji can start with an ASCII byte, as a keycap does.
+  if letter.size > 1 and unicode.display_width(letter) > 1 { return 1250 }
+
   match letter[0] {
     ' ' | 'i' | 'j' | 'l' | 'I' | '.' | ',' | ':' | ';' | '\'' | '!' => 280
     'f' | 'r' | 't' | '(' | ')' | '-' | '/' => 360
     'm' | 'w' | 'M' | 'W' | '@' | '%' => 1020
     'a'..='z' | '0'..='9' => 560
     0..=127 => 780
-    else => if unicode.display_width(letter) > 1 or letter.size > 2 { 1250 } else { 780 }
+    else => if letter.size > 2 { 1250 } else { 780 }
   }
 }
 
