@@ -4,6 +4,12 @@
 - **What does "fit" mean?** We took it as: within the page's width, on no more lines than the series allows.
 - **Should series share a unit?** We assumed not, since they count different things. Each has its own key, so readers can't compare rows of different series by their length.
 - **What about negative values?** No number of icons shows one, so they're refused.
+- **Should a row that looks like a slip be refused?** `size = 40` is drawn as a row called "size", and `a = 1, b = 2` as one called "a = 1, b". Refusing them would rule out real labels, such as `lines = 3`.
+- **Should an `outline:` below a series' rows be refused?** It joins that series' icon, so a forgotten `series:` line can merge two series into one.
+- **Will several pictures be pasted into one web page or SVG?** They use the same ids, so the later ones would show the first one's icons. As separate files they're right. The ids could include a hash of the chart.
+- **Should a very pale `color` be refused?** It's drawn as given, so near `#e3e1dc` a partial icon looks whole, and in white only its missing part shows.
+- **Should `-o` replace only SVG files?** It replaces any file but the chart, and can't tell the chart once a pipe has changed it, as in `sed … chart | figures -o chart`.
+- **Should there be a limit on the number of icons?** There's none. The largest settings allow some 45 million in a row, which takes 8 GB of memory.
 
 ## Rules that must always hold
 1. A row has as many whole icons as its value divided by the unit, rounded down, and a partial icon just when something is left over.
@@ -26,5 +32,5 @@
 - An icon's box is the bounds of its corners, so any padding in the original drawing is dropped. An outline with no ink of its own still counts.
 - A line ends at any of Unicode's line breaks, such as a lone CR or a word processor's soft return.
 - A setting that's unknown, or given twice, is refused. A line that starts with a setting's name and a colon is never a row.
-- Labels wrap at about a fifth of the page. Text is measured as Helvetica or Arial, so a wider font or script can run a little over.
+- Labels wrap at about a fifth of the page. Text is measured as Helvetica or Arial, so a wider font, or wide letters such as Œ and Ю, can run a little over.
 - `-o` replaces its file completely or not at all, and refuses to name the chart file or an exact copy of it, even if the chart was given as `< FILE` or through a pipe.

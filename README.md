@@ -29,7 +29,7 @@ A line is a `setting: value`, a row of the form `label = number`, or a comment t
 | In a series | | Default |
 |-|-|-|
 | `series` | starts a series, and gives its heading | |
-| `outline` | a polygon's corners, on one line, as in SVG's `points`: any scale, with y running down. An icon can have several, and they may overlap | needed |
+| `outline` | a polygon's corners, on one line, as in SVG's `points`: any scale, with y running down. Every comma or space separates two coordinates, so write a thousand as `1000`. An icon can have several, and they may overlap | needed |
 | `hole` | a hole in the outline above it | |
 | `fill` | whether a partial icon fills toward the `right`, or `up` like a bottle | `right` |
 | `counts`, `singular` | what the key calls the things, and just one of them | |
@@ -44,7 +44,7 @@ Each series gets its own unit. It's the smallest of 1, 2 or 5 times a power of t
 
 The proofs cover every run that finishes. They don't rule out a crash, such as running out of memory.
 
-Proved, for numbers (src/amounts.stet):
+Proved, for numbers other than an icon's coordinates (src/amounts.stet):
 - A number is accepted just when it's well formed, and is read as its digits say. It's written with digits that say the same amount, commas between the thousands, and no spare zeros at the end.
 
 Proved, for the layout of any series (src/units.stet, src/grid.stet and src/panels.stet):
@@ -60,13 +60,14 @@ Proved, for the page of any chart (src/page.stet and src/canvas.stet):
 - A chart that's been read is refused only if a single block is too wide for the room beside the labels.
 
 Proved, for the command (src/main.stet):
-- The call that saves or prints the picture is made only after the whole chart has been drawn and `-o` has been checked against the chart file. That check itself is only tested. A mistake in the chart, or a failure to save, never exits with 0.
+- The call that saves or prints the picture is made only after the whole chart has been drawn and `-o` has been checked against the chart file. That check itself is only tested. A mistake that's found in the chart, or a failure to save, never exits with 0.
 
 The page's proofs stop at the canvas, which keeps a proof-only record of what it's asked to draw. It's proved to make one SVG element for each icon, at that place, and a whole one just when the icon stands for the unit. The rest of the way from that record to the SVG's text is only tested.
 
 Only tested:
 - Measuring the ink, and finding the cut for a partial icon's share. These use floating point, and are compared with a separate scan of random drawings that have holes, overlaps and crossings.
-- Reading the chart file, including picking out each row's number, and reporting its mistakes by line.
-- Measuring and wrapping text, the width of the labels' column, and the title, headings, note and the key's nouns.
+- Reading the chart file, including where its lines end, picking out each number, and reporting its mistakes by line.
+- Scaling an icon to its size, and refusing a hole that lies outside its outline.
+- Measuring and wrapping text, including that no row's value or key's number is broken across lines. So are the width of the labels' column, and the title, headings, note and the key's nouns.
 - Writing the SVG, including that each series' number leads to its own drawing, at one size and in its color, and each partial icon to its own cut. test/picture.py reads the SVG of random charts with several series, long text and narrow pages. It checks the icons, the counts, the blocks, the ink, the text and the key, and that nothing is covered or off the page.
 - That `-o` replaces its file completely or not at all, under simulated crashes and disk failures.

@@ -1,5 +1,5 @@
 // Estimates the room that text takes. The viewer supplies the font, so the widths are those of
-// Helvetica and Arial, rounded up.
+// Helvetica and Arial, rounded up. Outside ASCII they're a guess, which a few wide letters exceed.
 import unicode
 import unicode/wrapping
 

@@ -230,7 +230,7 @@ def check_key(series, key):
     numbers = [unit, unit / 2] if any(row.value % unit for row in series.rows) else [unit]
     for number, entry in zip(numbers, key, strict=True):
         check_says(entry.texts, f"= {written(number)} {series.counts}")
-        assert any(written(number) in text.words for text in entry.texts), "a number is in one piece"
+        assert any(written(number) in text.words for text in entry.texts), "a number isn't broken"
     return numbers
 
 
