@@ -49,6 +49,18 @@ test "a chart that's piped in isn't replaced by its picture" with scenarios {
   })
 }
 
+test "another chart, or one that a pipe has changed, isn't replaced by a picture" with scenarios {
+  with_tool(() => {
+    trees = "series: Trees\noutline: 50,0 90,80 10,80\nLeeds = 2310\nYork = 490\n"
+    write_file("trees.chart", trees)
+    expect run_command("chart -o trees.chart").exit_code == 2
+    expect read_file("trees.chart") == trees
+
+    expect run_command("-o chart", input: chart.replace("2,025", "2,050")).exit_code == 2
+    expect read_file("chart") == chart
+  })
+}
+
 test "whatever fails, the picture is the old one or the new one" with scenarios {
   with_tool(() => check_all_or_nothing("chart -o old.svg"))
 }
