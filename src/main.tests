@@ -2,9 +2,10 @@
 import server/scenarios { CommandResult, check_all_or_nothing, read_file, run_command, write_file }
 
 const chart = "series: Wedges\nsize: 40\noutline: 0,0 1,0 1,1\nLeeds = 2,025\n"
+const old_picture = "<svg>old</svg>"
 
 fn with_tool(scene: fn()) {
-  scenarios.run(main, autostart: false, files: [("chart", chart), ("old.svg", "old")], scene)
+  scenarios.run(main, autostart: false, files: [("chart", chart), ("old.svg", old_picture)], scene)
 }
 
 test "the picture is printed or saved" with scenarios {
@@ -24,7 +25,7 @@ test "a mistake is reported, and the old picture is kept" with scenarios {
       stderr: "figures: line 5: icons can't show a negative number\n",
     }
 
-    expect read_file("old.svg") == "old"
+    expect read_file("old.svg") == old_picture
 
     write_file("latin", concat([chart, [0xe9], " = 1"]))
     expect run_command("latin")
@@ -58,6 +59,65 @@ test "another chart, or one that a pipe has changed, isn't replaced by a picture
 
     expect run_command("-o chart", input: chart.replace("2,025", "2,050")).exit_code == 2
     expect read_file("chart") == chart
+  })
+}
+
+// Tries to save over a file that has these contents.
+fn check_saving_over(name: Str, contents: Str, is_replaced: Bool) {
+  write_file(name, contents)
+  run = run_command("chart -o {name}")
+  if is_replaced {
+    expect run == CommandResult {}
+    expect read_file(name) == run_command("chart").stdout
+  } else {
+    expect run.exit_code == 2 and run.stdout == "" and run.stderr.contains("isn't an SVG")
+    expect read_file(name) == contents
+  }
+}
+
+table Space       | letter: Str {
+  blank           | " "
+  tab             | "\t"
+  line_feed       | "\n"
+  carriage_return | "\r"
+}
+
+table Opening | words: Str      | is_svg: Bool {
+  svg         | "<svg"          | true
+  xml         | "<?xml"         | true
+  chart_file  | chart           | false
+  comment     | "// <svg"       | false
+  web_page    | "<html><svg"    | false
+  capitals    | "<SVG"          | false
+  almost_svg  | "<sv "          | false
+  almost_xml  | "<?xm "         | false
+  late_mark   | " \u{feff}<svg" | false
+}
+
+test "only an SVG is replaced" (has_mark: Bool, spaces: List<Space>, opening: Opening, rest: Text)
+    with scenarios {
+  mark = if has_mark { "\u{feff}" } else { "" }
+  contents = "{mark}{spaces.map(space => space.letter).join("")}{opening.words}{rest}"
+  with_tool(() => {
+    for name in ["out.svg", "out.chart"] { check_saving_over(name, contents, opening.is_svg) }
+  })
+}
+
+test "an empty file is replaced, but not one that's only blank" with scenarios {
+  with_tool(() => {
+    check_saving_over("empty.txt", "", is_replaced: true)
+    for blank in ["\n", "\u{feff}", "\u{feff} "] {
+      check_saving_over("blank.svg", blank, is_replaced: false)
+    }
+  })
+}
+
+test "any amount of white space may come first" with scenarios {
+  with_tool(() => {
+    for count in [65_533, 200_000] {
+      check_saving_over("out", "{" ".repeat(count)}<?xml", is_replaced: true)
+      check_saving_over("out", "{" ".repeat(count)}{chart}", is_replaced: false)
+    }
   })
 }
 

@@ -28,8 +28,8 @@ diff printed.svg saved.svg
 expect_exit 0 "$PROGRAM" -o piped.svg < chart
 diff printed.svg piped.svg
 
-# However the chart arrives, and whichever of its names -o is given, it's kept. Another file is
-# replaced, even if it's just as long as the chart.
+# However the chart arrives, and whichever of its names -o is given, it's kept. So is another
+# chart, but an SVG is replaced.
 cp chart original
 ln -s chart soft
 ln chart hard
@@ -42,8 +42,42 @@ do
   done
 
   tr 9 8 < chart > other
+  expect_exit 2 sh -c "$command -o other"
+  expect_text other 'Leeds = 825'
+
+  echo '<svg/>' > other
   expect_exit 0 sh -c "$command -o other"
   diff printed.svg other
+done
+
+# The chart file is refused even if it's an SVG.
+expect_exit 2 "$PROGRAM" saved.svg -o saved.svg
+expect_exit 2 "$PROGRAM" -o saved.svg < saved.svg
+
+# A link is judged by what it leads to, which may not exist yet.
+echo 'notes' > target
+ln -s target link.svg
+expect_exit 2 "$PROGRAM" chart -o link.svg
+expect_text err "isn't an SVG"
+expect_text target 'notes'
+for prepare in 'echo "<svg/>" > target' 'rm target'; do
+  sh -c "$prepare"
+  expect_exit 0 "$PROGRAM" chart -o link.svg
+  diff printed.svg target
+done
+
+# Devices and pipes are written to, and so is a standard stream that leads to a file of any kind.
+expect_exit 0 "$PROGRAM" chart -o /dev/null
+mkfifo pipe
+timeout 30 cat pipe > received &
+expect_exit 0 "$PROGRAM" chart -o pipe
+wait
+diff printed.svg received
+for stream in /dev/stdout /dev/stderr /dev/fd/1 /dev/fd/2 /proc/self/fd/1 /proc/self/fd/2; do
+  [ -e "$stream" ] || continue
+  echo '<html>' > page.html
+  "$PROGRAM" chart -o "$stream" >> page.html 2>&1
+  echo '<html>' | cat - printed.svg | diff - page.html
 done
 
 # An empty file isn't taken for the chart when nothing arrives.
