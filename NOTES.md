@@ -8,7 +8,6 @@
 - **Should an `outline:` below a series' rows be refused?** It joins that series' icon, so a forgotten `series:` line can merge two series into one.
 - **Will several pictures be pasted into one web page or SVG?** They use the same ids, so the later ones would show the first one's icons. As separate files they're right. The ids could include a hash of the chart.
 - **Should a very pale `color` be refused?** It's drawn as given, so near `#e3e1dc` a partial icon looks whole, and in white only its missing part shows.
-- **Should `-o` replace only SVG files?** It replaces any file but the chart, and can't tell the chart once a pipe has changed it, as in `sed … chart | figures -o chart`.
 - **Should there be a limit on the number of icons?** There's none. The largest settings allow some 45 million in a row, which takes 8 GB of memory.
 
 ## Rules that must always hold
@@ -18,6 +17,7 @@
 4. The unit that's chosen is a round number, and the key says what it is.
 5. All icons in a series are its own drawing at the same size, and none covers another, or any text.
 6. A mistake in the chart file is reported, and never drawn as a wrong chart.
+7. `-o` never replaces a chart file.
 
 ## Other rules
 - A number has at most 18 digits on each side of its point. A comma is accepted only between thousands, so `1,5` is refused and `1,500` is fifteen hundred.
@@ -33,4 +33,6 @@
 - A line ends at any of Unicode's line breaks, such as a lone CR or a word processor's soft return.
 - A setting that's unknown, or given twice, is refused. A line that starts with a setting's name and a colon is never a row.
 - Labels wrap at about a fifth of the page. Text is measured as Helvetica or Arial, so a wider font, or wide letters such as Œ and Ю, can run a little over.
-- `-o` replaces its file completely or not at all, and refuses to name the chart file or an exact copy of it, even if the chart was given as `< FILE` or through a pipe.
+- `-o` replaces its file completely or not at all. It looks at the file before the chart is read for mistakes. One that it can't read is kept, with exit 3.
+- `-o` reads the start of a file as UTF-8, with ASCII's white space. So it keeps an SVG in UTF-16, and a file that has only white space.
+- `-o /dev/stdout` and `-o /dev/stderr` add to that stream, even if it leads to a file that isn't an SVG.

@@ -7,6 +7,8 @@
 
 With no chart file it reads standard input, and with no `-o` it prints. It exits with 1 for a mistake in the chart, whose line it names, with 2 for a bad option or an unreadable file, and with 3 if it can't save.
 
+`-o` replaces an existing file only if it's empty, or begins with `<svg` or `<?xml` after any byte order mark and white space. Any other file, and the chart file itself, is left untouched, with exit 2. The file's name doesn't matter, and a link is judged by what it leads to. Devices and pipes are simply written to.
+
 ## The chart file
 
     title: Homes built last year
@@ -60,7 +62,7 @@ Proved, for the page of any chart (src/page.stet and src/canvas.stet):
 - A chart that's been read is refused only if a single block is too wide for the room beside the labels.
 
 Proved, for the command (src/main.stet):
-- The call that saves or prints the picture is made only after the whole chart has been drawn and `-o` has been checked against the chart file. That check itself is only tested. A mistake that's found in the chart, or a failure to save, never exits with 0.
+- The call that saves or prints the picture is made only after the whole chart has been drawn and `-o` has passed its checks for the chart file and for a file that isn't an SVG. Those checks themselves are only tested. A mistake that's found in the chart, or a failure to save, never exits with 0.
 
 The page's proofs stop at the canvas, which keeps a proof-only record of what it's asked to draw. It's proved to make one SVG element for each icon, at that place, and a whole one just when the icon stands for the unit. The rest of the way from that record to the SVG's text is only tested.
 

@@ -85,6 +85,11 @@ test "a line that's out of place is reported" {
   expect complaint("series:\nhole: 0,0 1,0 1,1") == "2: a hole needs an `outline:` above it"
 }
 
+test "no chart begins as an SVG does, so -o can't take one for an SVG" (rest: Text) {
+  opening = each("<svg", "<?xml")
+  expect parse("{opening}{rest} = 1\n{start}a = 1") fails Mistake { line: 1, .. }
+}
+
 test "no setting can be given twice" {
   on_chart = each("title: a", "note: a", "width: 9")
   expect complaint("{on_chart}\n{on_chart}") == "2: `{on_chart.cut(':').0}` is set twice"

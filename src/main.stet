@@ -38,19 +38,45 @@ fn would_overwrite_chart(options: Options, source: Source) -> Bool {
   out = options.out else return false
   old_out = io.stat(out.path()) else return false
   if options.chart is some(chart) and io.is_same_file(chart.path(), out.path()) { return true }
-  if source.redirected is some(input) and input.is_same_file(old_out) { return true }
+  source.redirected is some(input) and input.is_same_file(old_out)
+}
 
-  // A pipe doesn't say where its chart came from, so that file is known by what it holds.
+// Saving to one of these adds to the stream, and replaces nothing, even if it leads to a file.
+const standard_streams: List<Text> = [
+  "/dev/stdout", "/dev/stderr", "/dev/fd/1", "/dev/fd/2", "/proc/self/fd/1", "/proc/self/fd/2",
+]
+
+fn would_replace_non_svg(options: Options) -> Bool {
+  out = options.out else return false
+  old_out = io.stat(out.path()) else return false
   old_out.kind is :file
-    and 0 < old_out.size == source.bytes.size
-    and io.read(out.path()) == source.bytes
+    and old_out.size > 0
+    and not standard_streams.has(out.text())
+    and not is_svg(out.path())
+}
+
+const byte_order_mark = "\u{feff}"
+
+// Goes by the file's first word, and reads no further.
+fn is_svg(file: Path) -> Bool {
+  var reader = io.reader(file)
+  _ = reader.fill(byte_order_mark.size)
+  if reader.buffered().starts_with(byte_order_mark) { reader.skip(byte_order_mark.size) }
+  while reader.fill("<?xml".size) > 0 and reader.buffered()[0].is_space() { reader.skip(1) }
+
+  reader.buffered().starts_with("<svg") or reader.buffered().starts_with("<?xml")
 }
 
 fn draw(source: [u8]) -> Text { page.draw(chart_file.parse(source)) }
 
 fn main() -> u8 {
-  // Nothing is saved or printed for a chart that has a mistake, or over the chart file.
-  claim before io.save_or_print(_, _) { draw returned _ and would_overwrite_chart returned false }
+  // Nothing is saved or printed for a chart that has a mistake, or over a file that has to be kept.
+  claim before io.save_or_print(_, _) {
+    draw returned _
+      and would_overwrite_chart returned false
+      and would_replace_non_svg returned false
+  }
+
   claim if io.save_or_print failed _ or draw failed _ { result != 0 }
 
   options = cli.read<Options>("figures") catch e { return cli.report(e) }
@@ -58,7 +84,14 @@ fn main() -> u8 {
 
   is_same = would_overwrite_chart(options, source) catch e { return report(:cannot_save, "{e}") }
   if is_same {
-    return cli.report(cli.invalid("figures", "--out is the chart file, or a copy of it"))
+    return cli.report(cli.invalid("figures", "--out is the chart file"))
+  }
+
+  is_other = would_replace_non_svg(options) catch e { return report(:cannot_save, "{e}") }
+  if is_other {
+    return cli.report(
+      cli.invalid("figures", "--out is a file that isn't an SVG, so it won't be replaced")
+    )
   }
 
   picture = draw(source.bytes) catch mistake {
