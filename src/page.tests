@@ -39,6 +39,16 @@ test "partial icons in one column each have their own cut" {
   expect attributes(drawn, "clip-path", "clip-path") == ids.map(id => "url(#{id})")
 }
 
+fn ids_in(drawn: Str) -> Set<Text> { Set.of(attributes(drawn, " id=\"", "id")) }
+
+const houses = "series: Homes\noutline: 50,0 100,46 88,46 88,96 12,96 12,46 0,46\n"
+
+test "triangles that share a web page with houses keep their own icons and cuts" {
+  homes = picture("{houses}Leeds = 2340\nYork = 430")
+  trees = picture("series: Trees\noutline: 50,0 90,80 10,80\nLeeds = 2310\nYork = 490")
+  expect ids_in(homes).intersection(ids_in(trees)).keys() == []
+}
+
 test "a value that comes out even has no partial icon" {
   expect not picture("{wedges}Leeds = 900\nYork = 0").contains("clipPath")
 }
