@@ -49,6 +49,46 @@ test "triangles that share a web page with houses keep their own icons and cuts"
   expect ids_in(homes).intersection(ids_in(trees)).keys() == []
 }
 
+// Even the same cut can't be shared, since a browser ignores a clipping path in a hidden picture.
+test "pictures that differ in any one thing share no id, and link only to their own" {
+  chart = "title: a\nnote: b\n{wedges}counts: c\nLeeds = 925\n{houses}York = 430\n"
+  changes: List<(Text, Text)> = [
+    ("title: a", "title: b"),
+    ("note: b", "note: a"),
+    ("note: b", "note: b\nwidth: 801"),
+    ("Wedges", "Wedge"),
+    ("size: 40", "size: 41"),
+    ("lines: 1", "lines: 2"),
+    ("#123", "#124"),
+    ("counts: c", "counts: d"),
+    ("counts: c", "counts: c\nfill: up"),
+    ("counts: c", "counts: c\nblock: 4"),
+    ("1,0 1,1", "1,0 0.9,1"),
+    ("50,0", "50.001,0"),
+    ("York", "hole: 40,56 60,56 60,80\nYork"),
+    ("Leeds", "Leads"),
+    ("925", "926"),
+    ("430", "430.001"),
+    ("430", "430\nHull = 0"),
+  ]
+
+  var seen = Set<Text>()
+  for text in [chart] + changes.map(((from, to)) => chart.replace(from, to)) {
+    drawn = picture(text)
+    ids = ids_in(drawn)
+    expect seen.intersection(ids).keys() == []
+    seen.add_all(ids)
+
+    links = attributes(drawn, "href=", "xlink:href") + attributes(drawn, "url(", "clip-path")
+    expect Set.of(links.map(link => "{link.trim_prefix("url(").trim_prefix("#").trim_suffix(")")}"))
+      == ids
+  }
+}
+
+test "a chart gives the same bytes, however its file is laid out" {
+  expect picture("// Homes\n\n{houses}  Leeds=2,340\r\n") == picture("{houses}Leeds = 2340")
+}
+
 test "a value that comes out even has no partial icon" {
   expect not picture("{wedges}Leeds = 900\nYork = 0").contains("clipPath")
 }
