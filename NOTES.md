@@ -6,7 +6,6 @@
 - **What about negative values?** No number of icons shows one, so they're refused.
 - **Should a row that looks like a slip be refused?** `size = 40` is drawn as a row called "size", and `a = 1, b = 2` as one called "a = 1, b". Refusing them would rule out real labels, such as `lines = 3`.
 - **Should an `outline:` below a series' rows be refused?** It joins that series' icon, so a forgotten `series:` line can merge two series into one.
-- **Will several pictures be pasted into one web page or SVG?** They use the same ids, so the later ones would show the first one's icons. As separate files they're right. The ids could include a hash of the chart.
 - **Should a very pale `color` be refused?** It's drawn as given, so near `#e3e1dc` a partial icon looks whole, and in white only its missing part shows.
 - **Should there be a limit on the number of icons?** There's none. The largest settings allow some 45 million in a row, which takes 8 GB of memory.
 
@@ -18,6 +17,7 @@
 5. All icons in a series are its own drawing at the same size, and none covers another, or any text.
 6. A mistake in the chart file is reported, and never drawn as a wrong chart.
 7. `-o` never replaces a chart file.
+8. A picture looks the same beside other pictures as it does alone, and the same chart always gives the same bytes.
 
 ## Other rules
 - A number has at most 18 digits on each side of its point. A comma is accepted only between thousands, so `1,5` is refused and `1,500` is fifteen hundred.

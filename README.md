@@ -9,6 +9,8 @@ With no chart file it reads standard input, and with no `-o` it prints. It exits
 
 `-o` replaces an existing file only if it's empty, or begins with `<svg` or `<?xml` after any byte order mark and white space. Any other file, and the chart file itself, is left untouched, with exit 2. The file's name doesn't matter, and a link is judged by what it leads to. Devices and pipes are simply written to.
 
+Any number of pictures can be pasted into one web page or SVG, since their ids include a hash of the chart. Two copies of the very same picture have the same ids, so don't hide the first with `display: none`, or the browser may leave the second's partial icons uncut.
+
 ## The chart file
 
     title: Homes built last year
@@ -72,4 +74,5 @@ Only tested:
 - Scaling an icon to its size, and refusing a hole that lies outside its outline.
 - Measuring and wrapping text, including that no row's value or key's number is broken across lines. So are the width of the labels' column, and the title, headings, note and the key's nouns.
 - Writing the SVG, including that each series' number leads to its own drawing, at one size and in its color, and each partial icon to its own cut. test/picture.py reads the SVG of random charts with several series, long text and narrow pages. It checks the icons, the counts, the blocks, the ink, the text and the key, and that nothing is covered or off the page.
+- That different pictures share no id. The hash has 48 bits, so two could by chance, once in 280 trillion pairs.
 - That `-o` replaces its file completely or not at all, under simulated crashes and disk failures.

@@ -1,4 +1,6 @@
 // What the designer asks for.
+import json { Json }
+import sha256
 import ./amounts { Amount }
 import ./grid { Measure }
 import ./icons { Icon }
@@ -8,6 +10,15 @@ pub data Chart {
   note: Text = "",
   width: Measure = 800,
   series: List<Series> = [],
+}
+
+Chart is Json
+
+// A 48-bit hash of all that the chart says. Line numbers are left out, so comments don't change it.
+pub fn Chart.fingerprint(self) -> Int {
+  content = Chart { ..self, series: @series.map(series => Series { ..series, line: 0 }) }
+  hash = sha256.sha256(json.encode(content)).be64(0) else panic("a digest has 32 bytes")
+  Int(hash >> 16)
 }
 
 // Rows that share an icon and a unit. `line` is where it starts in the chart file.

@@ -1,4 +1,5 @@
 // An icon, scaled to the size at which it's drawn.
+import json { Json }
 import ./grid { Measure }
 import ./ink
 import ./shapes { Point, Ring, Shape }
@@ -24,6 +25,8 @@ pub type Icon {
   fill: Fill,
   profile: ink.Profile,  // measured in the direction of `fill`
 }
+
+pub Icon is Json  // for a chart's fingerprint
 
 pub type Problem = no_ink | too_large | stray_hole(shape: Size)
 

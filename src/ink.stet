@@ -2,6 +2,7 @@
 //
 // The icon is sliced at every corner, and wherever two edges cross. Within a slice the edges keep
 // their order, so the ink is a stack of trapezoids, and its thickness changes linearly.
+import json { Json }
 import ./shapes { Point, Shape }
 
 // A slice of the icon. Its thickness is the total height of its ink.
@@ -19,6 +20,8 @@ fn Slice.cut(self, area: F64) -> F64 {
 }
 
 pub type Profile { slices: List<Slice> }
+
+pub Profile is Json  // for a chart's fingerprint
 
 pub fn Profile.area(self) -> F64 { @slices.sum(slice => slice.area()) }
 

@@ -44,6 +44,7 @@ fn lay_out(chart: Chart) -> Page {
     y: margin,
   }
 
+  picture = chart.fingerprint()
   page.add_paragraph(chart.title, :title)
   for index, series in chart.series {
     invariant page.panels.size == index and page.canvas.icons == icons_of_page(page.panels)
@@ -54,7 +55,7 @@ fn lay_out(chart: Chart) -> Page {
     invariant every at in 0..index { room >= panels.pattern_of(chart.series[at]).width_of(1) }
 
     page.start_section()
-    page.add_series(series, number: index + 1)
+    page.add_series(series, picture, number: index + 1)
   }
 
   if not chart.note.is_empty() {
@@ -132,7 +133,7 @@ fn Page.add_paragraph(edit self, text: Str, font: Font) {
   @y += paragraph.height()
 }
 
-fn Page.add_series(edit self, series: Series, number: Int) {
+fn Page.add_series(edit self, series: Series, picture: Int, number: Int) {
   spec room = old (@right - @icons_left())
   claim fails == (room < panels.pattern_of(series).width_of(1))
   claim @label_width == old @label_width and @right == old @right
@@ -143,7 +144,7 @@ fn Page.add_series(edit self, series: Series, number: Int) {
   }
 
   panel = panels.arrange(series, @right - @icons_left())
-  stamp = Stamp { number, icon: series.icon, color: series.style.color }
+  stamp = Stamp { picture, number, icon: series.icon, color: series.style.color }
   @canvas.define(stamp)
   @add_paragraph(series.name, :heading)
 

@@ -26,10 +26,12 @@ test "a wedge that fills upward is cut across" {
 
 test "each series is drawn with its own icon" {
   drawn = picture("{wedges}Leeds = 3\nseries:\ncolor: #456\noutline: 0,0 1,0 0,1\nYork = 2")
-  expect drawn.contains("id=\"icon-1\" fill-rule=\"evenodd\">\n<path d=\"M0,0 L40,0 L40,40 Z\"/>")
-  expect drawn.contains("id=\"icon-2\" fill-rule=\"evenodd\">\n<path d=\"M0,0 L32,0 L0,32 Z\"/>")
-  expect attributes(drawn, "#123", "xlink:href") == List.filled(3 + 1, "#icon-1")
-  expect attributes(drawn, "#456", "xlink:href") == List.filled(2 + 1, "#icon-2")
+  [first, second] = attributes(drawn, "<defs>", "id") else panic("there are two icons")
+  expect first != second
+  expect drawn.contains("id=\"{first}\" fill-rule=\"evenodd\">\n<path d=\"M0,0 L40,0 L40,40 Z\"/>")
+  expect drawn.contains("id=\"{second}\" fill-rule=\"evenodd\">\n<path d=\"M0,0 L32,0 L0,32 Z\"/>")
+  expect attributes(drawn, "#123", "xlink:href") == List.filled(3 + 1, "#{first}")
+  expect attributes(drawn, "#456", "xlink:href") == List.filled(2 + 1, "#{second}")
 }
 
 test "partial icons in one column each have their own cut" {

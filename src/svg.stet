@@ -38,7 +38,8 @@ pub fn rule(left: Int, right: Int, y: Int) -> Html {
 }
 
 // A series' icon. It's defined once, and each copy is only moved, so they're all the same size.
-pub data Stamp { number: Int, icon: read Icon, color: Color }
+// Every id includes `picture`, the chart's fingerprint, since ids reach across a whole web page.
+pub data Stamp { picture: Int, number: Int, icon: read Icon, color: Color }
 
 pub fn Stamp.definition(self) -> Html {
   var paths = List<Html>()
@@ -46,12 +47,12 @@ pub fn Stamp.definition(self) -> Html {
     paths.push("<path d=\"{shape.rings().map(ring => path_data(ring)).join(" ")}\"/>\n")
   }
 
-  "<defs><g id=\"icon-{@number}\" fill-rule=\"evenodd\">\n{paths}</g></defs>\n"
+  "<defs><g id=\"icon-{@picture}-{@number}\" fill-rule=\"evenodd\">\n{paths}</g></defs>\n"
 }
 
 pub fn Stamp.whole(self, at: Place) -> Html {
   """
-    <use xlink:href="#icon-{@number}" x="{at.x}" y="{at.y}" fill="{@color}"/>
+    <use xlink:href="#icon-{@picture}-{@number}" x="{at.x}" y="{at.y}" fill="{@color}"/>
 
     """
 }
@@ -60,9 +61,9 @@ pub fn Stamp.whole(self, at: Place) -> Html {
 pub fn Stamp.partial(self, at: Place, window: Window) -> Html {
   """
     <g transform="translate({at.x} {at.y})">
-      <clipPath id="cut-{at.x}-{at.y}"><rect x="{pixels(window.x)}" y="{pixels(window.y)}" width="{pixels(window.width)}" height="{pixels(window.height)}"/></clipPath>
-      <use xlink:href="#icon-{@number}" fill="{ghost_color}"/>
-      <use xlink:href="#icon-{@number}" fill="{@color}" clip-path="url(#cut-{at.x}-{at.y})"/>
+      <clipPath id="cut-{@picture}-{at.x}-{at.y}"><rect x="{pixels(window.x)}" y="{pixels(window.y)}" width="{pixels(window.width)}" height="{pixels(window.height)}"/></clipPath>
+      <use xlink:href="#icon-{@picture}-{@number}" fill="{ghost_color}"/>
+      <use xlink:href="#icon-{@picture}-{@number}" fill="{@color}" clip-path="url(#cut-{@picture}-{at.x}-{at.y})"/>
     </g>
 
     """
