@@ -146,3 +146,11 @@ test "a hole that was copied from far across the artboard is reported" {
   expect complaint("{house}hole: 3040,3056 3060,3056 3060,3080 3040,3080\na = 3")
     == "2: a hole of this outline reaches outside it, or overlaps another hole"
 }
+
+const missing_series =
+  "this outline is apart from the series' others: is a `series:` line missing above it?"
+
+test "a forgotten `series:` line is reported" {
+  expect complaint("{start}Leeds = 2340\noutline: 50,0 90,80 10,80\nLeeds = 365")
+    == "4: {missing_series}"
+}
