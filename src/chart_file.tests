@@ -154,3 +154,33 @@ test "a forgotten `series:` line is reported" {
   expect complaint("{start}Leeds = 2340\noutline: 50,0 90,80 10,80\nLeeds = 365")
     == "4: {missing_series}"
 }
+
+table Line | words: Str {
+  series   | "series:"
+  outline  | "outline: 0,0 4,0 4,2 0,2"
+  hole     | "hole: 1,1 1,1 1,1"
+  row      | "a = 1"
+  comment  | "// a = 1"
+}
+
+test "an outline is refused just when a row parts it from another in its series" (
+  drawn: List<Line>,
+) {
+  // Each series is finished off with whatever it lacks, and a hole needs an outline.
+  var lines: List<Line> = [], parted: Int? = none
+  for part in drawn.split_where(line => line is :series) {
+    var body = part.filter(line => line is not :hole or part.first() == Line.outline)
+    for needed in [Line.outline, Line.row] { body.push_unique(needed) }
+
+    lines.push(:series)
+    for at, line in body {
+      is_parted = line is :outline
+        and any row in 0..at { body[row] is :row and body[..row].has(:outline) }
+      lines.push(line)
+      if is_parted and parted is none { parted = lines.size }
+    }
+  }
+
+  expected = if parted is some(number) { "{number}: {missing_series}" } else { "no complaint" }
+  expect complaint(lines.map(line => line.words).join("\n")) == expected
+}
