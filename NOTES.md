@@ -5,7 +5,6 @@
 - **Should series share a unit?** We assumed not, since they count different things. Each has its own key, so readers can't compare rows of different series by their length.
 - **What about negative values?** No number of icons shows one, so they're refused.
 - **Should a row that looks like a slip be refused?** `size = 40` is drawn as a row called "size", and `a = 1, b = 2` as one called "a = 1, b". Refusing them would rule out real labels, such as `lines = 3`.
-- **Should an `outline:` below a series' rows be refused?** It joins that series' icon, so a forgotten `series:` line can merge two series into one.
 - **Should a very pale `color` be refused?** It's drawn as given, so near `#e3e1dc` a partial icon looks whole, and in white only its missing part shows.
 - **Should there be a limit on the number of icons?** There's none. The largest settings allow some 45 million in a row, which takes 8 GB of memory.
 
@@ -32,6 +31,7 @@
 - An icon's box is the bounds of its corners, so any padding in the original drawing is dropped. An outline with no ink of its own still counts.
 - A line ends at any of Unicode's line breaks, such as a lone CR or a word processor's soft return.
 - A setting that's unknown, or given twice, is refused. A line that starts with a setting's name and a colon is never a row.
+- Rows may come before or after all of a series' outlines. A `hole:` or another setting may still follow the rows.
 - Labels wrap at about a fifth of the page. Text is measured as Helvetica or Arial, so a wider font, or wide letters such as Œ and Ю, can run a little over.
 - `-o` replaces its file completely or not at all. It looks at the file before the chart is read for mistakes. One that it can't read is kept, with exit 3.
 - `-o` reads the start of a file as UTF-8, with ASCII's white space. So it keeps an SVG in UTF-16, and a file that has only white space.

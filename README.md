@@ -33,7 +33,7 @@ A line is a `setting: value`, a row of the form `label = number`, or a comment t
 | In a series | | Default |
 |-|-|-|
 | `series` | starts a series, and gives its heading | |
-| `outline` | a polygon's corners, on one line, as in SVG's `points`: any scale, with y running down. Every comma or space separates two coordinates, so write a thousand as `1000`. An icon can have several, and they may overlap | needed |
+| `outline` | a polygon's corners, on one line, as in SVG's `points`: any scale, with y running down. Every comma or space separates two coordinates, so write a thousand as `1000`. An icon can have several, and they may overlap, but no row may stand between them | needed |
 | `hole` | a hole in the outline above it | |
 | `fill` | whether a partial icon fills toward the `right`, or `up` like a bottle | `right` |
 | `counts`, `singular` | what the key calls the things, and just one of them | |

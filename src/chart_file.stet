@@ -74,6 +74,7 @@ fn Reader.add(edit self, text: Str, line: Int) {
   edit draft = @draft else fail Mistake { line, message: "a row needs a `series:` line above it" }
   value = Value { text: unicode.trim(number), line }
   draft.rows.push(Row { label: unicode.trim(label), value: value.amount() })
+  if not draft.shapes.is_empty() { draft.has_row_below_outline = true }
 }
 
 fn Reader.mark_given(edit self, name: Str, value: Value) {
@@ -122,11 +123,18 @@ type Draft {
   shapes: List<Shape> = [],
   shape_lines: List<Int> = [],
   rows: List<Row> = [],
+  has_row_below_outline: Bool = false,
 }
 
 fn Draft.set(edit self, setting: SeriesSetting, value: Value) {
   match setting {
     :outline => {
+      if @has_row_below_outline {
+        fail value.mistake(
+          "this outline is apart from the series' others: is a `series:` line missing above it?"
+        )
+      }
+
       @shapes.push(Shape { outline: value.ring() })
       @shape_lines.push(value.line)
     }
