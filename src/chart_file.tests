@@ -184,3 +184,8 @@ test "an outline is refused just when a row parts it from another in its series"
   expected = if parted is some(number) { "{number}: {missing_series}" } else { "no complaint" }
   expect complaint(lines.map(line => line.words).join("\n")) == expected
 }
+
+test "a setting that's written with an equals sign isn't drawn as a row" {
+  expect complaint("{start}size = 40\nLeeds = 12")
+    == "3: `size` is a setting: write `size:` with a colon, or `Size` with a capital letter for a row"
+}
