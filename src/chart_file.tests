@@ -189,3 +189,37 @@ test "a setting that's written with an equals sign isn't drawn as a row" {
   expect complaint("{start}size = 40\nLeeds = 12")
     == "3: `size` is a setting: write `size:` with a colon, or `Size` with a capital letter for a row"
 }
+
+// These are all the settings in the README.
+const settings: List<Text> = [
+  "title", "note", "width", "series", "outline", "hole", "fill", "counts", "singular", "color",
+  "size", "block", "lines",
+]
+
+test "no setting is taken for a row, wherever it is and whatever its value" {
+  name = each(settings)
+  line = "{name}{each("=", " = ", "\u{a0}=\t")}{each("40", "#abc", "Homes: 2020", "")}"
+  above = each("", start)
+  said = complaint("{above}{line}\n{start}a = 1")
+  expect said.starts_with(
+    "{above.count("\n") + 1}: `{name}` is a setting: write `{name}:` with a colon"
+  )
+}
+
+test "a label that only resembles a setting is a row's" {
+  name = each(settings)
+  label = each(
+    name[..1].upper_ascii() + name[1..],
+    name.upper_ascii(),
+    "{name} of home",
+    "my {name}",
+    "{name}s",
+    "{name} = 2",
+  )
+  expect parse("{start}{label} = 3").series[0].rows == [Row { label, value: 3 * amounts.one }]
+}
+
+test "the last equals sign ends a label" {
+  expect parse("{start}Women (n = 412) = 63").series[0].rows
+    == [Row { label: "Women (n = 412)", value: 63 * amounts.one }]
+}
