@@ -25,6 +25,8 @@ Any number of pictures can be pasted into one web page or SVG, since their ids i
 
 A line is a `setting: value`, a row of the form `label = number`, or a comment that starts with `//`. Indentation doesn't matter. Numbers look like `1200`, `1,200` or `0.75`.
 
+The last `=` ends a row's label, so `Women (n = 412) = 63` is a row. A label can't be just a setting's name: `size = 40` is refused, while `Size = 40` and `size of home = 3` are rows.
+
 | Above the first series | | Default |
 |-|-|-|
 | `title`, `note` | text at the top and the bottom | |

@@ -9,6 +9,12 @@ import ./shapes { Point, Ring, Shape }
 type ChartSetting = title | note | width
 type SeriesSetting = outline | hole | fill | counts | singular | color | size | block | lines
 
+fn is_setting(name: Str) -> Bool {
+  name == "series"
+    or ChartSetting.from_name(name) is not none
+    or SeriesSetting.from_name(name) is not none
+}
+
 // Series that name no color take these in turn.
 const palette: List<Color> = ["#c8452d", "#1f6f8b", "#3b7a45", "#b9801a", "#6b4c8a"]
 
@@ -61,7 +67,7 @@ fn Reader.add(edit self, text: Str, line: Int) {
     if SeriesSetting.from_name(name) is some(setting) { return @set_series(setting, value) }
   }
 
-  (label, some(number)) = text.cut_last('=') else {
+  (padded_label, some(number)) = text.cut_last('=') else {
     message = if rest is none {
       "expected `setting: value` or `label = number`"
     } else {
@@ -71,9 +77,19 @@ fn Reader.add(edit self, text: Str, line: Int) {
     fail Mistake { line, message }
   }
 
+  label = unicode.trim(padded_label)
+  if is_setting(label) {
+    capitalized = label[..1].upper_ascii() + label[1..]
+    fail Mistake {
+      line,
+      message: "`{label}` is a setting: write `{label}:` with a colon, "
+        + "or `{capitalized}` with a capital letter for a row",
+    }
+  }
+
   edit draft = @draft else fail Mistake { line, message: "a row needs a `series:` line above it" }
   value = Value { text: unicode.trim(number), line }
-  draft.rows.push(Row { label: unicode.trim(label), value: value.amount() })
+  draft.rows.push(Row { label, value: value.amount() })
   if not draft.shapes.is_empty() { draft.has_row_below_outline = true }
 }
 
