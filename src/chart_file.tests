@@ -223,3 +223,11 @@ test "the last equals sign ends a label" {
   expect parse("{start}Women (n = 412) = 63").series[0].rows
     == [Row { label: "Women (n = 412)", value: 63 * amounts.one }]
 }
+
+const too_pale =
+  "this color is too pale to show where an icon is cut: its red, green or blue has to be below d0"
+
+test "a color that hides the cut is reported" {
+  expect complaint("{start}color: {each("#e0e0e0", "#fff", "#ddd", "#D0D0D0")}\nLeeds = 7")
+    == "3: {too_pale}"
+}
