@@ -231,3 +231,29 @@ test "a color that hides the cut is reported" {
   expect complaint("{start}color: {each("#e0e0e0", "#fff", "#ddd", "#D0D0D0")}\nLeeds = 7")
     == "3: {too_pale}"
 }
+
+// `levels` has the digits for red, green and blue. `pale` has those that stand for d0 or more.
+fn check_color(levels: [Text], pale: [Text]) {
+  digits = levels.join("")
+  color = "#{each(digits, digits.upper_ascii())}"
+  chart = "{start}color: {color}\na = 1"
+  if pale.has(levels[0]) and pale.has(levels[1]) and pale.has(levels[2]) {
+    expect complaint(chart) == "3: {too_pale}"
+  } else {
+    expect parse(chart).series[0].style.color == color
+  }
+}
+
+test "a color of six digits is refused just when it's pale in red, green and blue" {
+  pale: List<Text> = ["d0", "e3", "ff"]
+  levels = pale + ["00", "9f", "cf"]
+  check_color([each(levels), each(levels), each(levels)], pale)
+}
+
+test "so is a color of three digits" {
+  pale: List<Text> = ["d", "e", "f"]
+  levels = pale + ["0", "9", "c"]
+  check_color([each(levels), each(levels), each(levels)], pale)
+}
+
+expect complaint("{start}color: #ffd700\na = 1") == "no complaint"
