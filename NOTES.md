@@ -4,7 +4,6 @@
 - **What does "fit" mean?** We took it as: within the page's width, on no more lines than the series allows.
 - **Should series share a unit?** We assumed not, since they count different things. Each has its own key, so readers can't compare rows of different series by their length.
 - **What about negative values?** No number of icons shows one, so they're refused.
-- **Should a very pale `color` be refused?** It's drawn as given, so near `#e3e1dc` a partial icon looks whole, and in white only its missing part shows.
 - **Should there be a limit on the number of icons?** There's none. The largest settings allow some 45 million in a row, which takes 8 GB of memory.
 
 ## Rules that must always hold

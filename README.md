@@ -39,7 +39,7 @@ The last `=` ends a row's label, so `Women (n = 412) = 63` is a row. A label can
 | `hole` | a hole in the outline above it | |
 | `fill` | whether a partial icon fills toward the `right`, or `up` like a bottle | `right` |
 | `counts`, `singular` | what the key calls the things, and just one of them | |
-| `color` | `#rrggbb` or `#rgb` | from a palette |
+| `color` | `#rrggbb` or `#rgb`. If red, green and blue are all `d0` or more, it's refused as too pale to show a cut | from a palette |
 | `size` | the icon's longer side in pixels | 32 |
 | `block` | icons in a block | 5 |
 | `lines` | the most lines that a row may take | 2 |

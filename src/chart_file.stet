@@ -205,7 +205,10 @@ fn Value.measure(self) -> Measure {
 }
 
 fn Value.color(self) -> Color {
-  Color.of(@text) else fail @mistake("expected a color such as #c8452d")
+  if not charts.is_color(@text) { fail @mistake("expected a color such as #c8452d") }
+  Color.of(@text) else fail @mistake(
+    "this color is too pale to show where an icon is cut: its red, green or blue has to be below d0"
+  )
 }
 
 // Reads corners as SVG's `points` has them, with commas or spaces between the numbers.

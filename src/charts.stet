@@ -34,11 +34,20 @@ pub data Style {
 
 pub data Row { label: Text, value: Amount }
 
-pub type Color = Text where is_color(it)
+// A pale color would hide the cut in a partial icon, whose missing part is pale gray.
+pub type Color = Text where is_color(it) and not is_pale(it)
 
-fn is_color(text: Str) -> Bool {
+pub fn is_color(text: Str) -> Bool {
   digits = text.strip_prefix("#") else return false
   digits.size is 3 | 6 and digits.bytes.all(digit => digit.to_digit(16) is not none)
+}
+
+// Red, green and blue are all d0 or more just when each starts with d, e or f, in either form.
+fn is_pale(color: Str) -> Bool {
+  match color.lower_ascii().bytes {
+    ['#', red, green, blue] | ['#', red, _, green, _, blue, _] => min(red, min(green, blue)) >= 'd'
+    else => false
+  }
 }
 
 // Something in the chart file that the designer has to mend.

@@ -37,6 +37,12 @@ def random_words(rng):
     return " ".join(rng.choices(WORDS, k=rng.choice([0, 1, 1, 2, 12])))
 
 
+def random_color(rng):
+    """Any color but a pale one, which is refused."""
+    color = rng.randrange(1 << 24).to_bytes(3, "big")
+    return f"#{color.hex()}" if min(color) < 0xD0 else random_color(rng)
+
+
 def random_series(rng):
     def scribble(low, high, count):
         return [(rng.uniform(low, high), rng.uniform(low, high)) for _ in range(count)]
@@ -48,7 +54,7 @@ def random_series(rng):
     return Series(
         name=random_words(rng),
         counts=random_words(rng),
-        color=f"#{rng.randrange(1 << 24):06x}",
+        color=random_color(rng),
         block=rng.choice([1, 4, 5, 10]),
         lines=rng.randint(1, 4),
         size=rng.randint(8, 50),
