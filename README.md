@@ -74,7 +74,7 @@ Only tested:
 - Measuring the ink, and finding the cut for a partial icon's share. These use floating point, and are compared with a separate scan of random drawings that have holes, overlaps and crossings.
 - Reading the chart file, including where its lines end, picking out each number, and reporting its mistakes by line.
 - Scaling an icon to its size, and refusing a hole that lies outside its outline.
-- Measuring and wrapping text, including that no row's value or key's number is broken across lines. So are the width of the labels' column, and the title, headings, note and the key's nouns.
+- Measuring and wrapping text, including that no row's value or key's number is broken across lines, and that the SVG names the font that was measured. So are the width of the labels' column, and the title, headings, note and the key's nouns.
 - Writing the SVG, including that each series' number leads to its own drawing, at one size and in its color, and each partial icon to its own cut. test/picture.py reads the SVG of random charts with several series, long text and narrow pages. It checks the icons, the counts, the blocks, the ink, the text and the key, and that nothing is covered or off the page.
 - That different pictures share no id. The hash has 48 bits, so two could by chance, once in 280 trillion pairs.
 - That `-o` replaces its file completely or not at all, under simulated crashes and disk failures.

@@ -112,6 +112,12 @@ test "a long label wraps, and leaves the icons their room" {
   expect drawn.count(`fill="#123"/>`) == 9 + 1  // The last is in the key.
 }
 
+test "text is set in the font that it was measured in" {
+  drawn = picture("{houses}Kingston upon Hull and the East Riding of Yorkshire = 2340")
+  expect attributes(drawn, "<svg ", "font-family") == ["Helvetica, Arial, sans-serif"]
+  expect drawn.count("font-family") == 1
+}
+
 test "a row's icons start to the right of the widest label" {
   drawn = picture("{wedges}Leeds = 1\nNewcastle = 1")
   left = "{32 + Font.label.width("Newcastle") + 20}"

@@ -145,6 +145,7 @@ def read_icon(part, shapes_by_id, clips_by_id):
 
 def read_text(part):
     """A line's box runs from the top of its tall letters to the bottom of its tails."""
+    assert set(part.attrib) == {"x", "y", "font-size", "font-weight", "fill"}, "nothing widens it"
     x, baseline, size = (int(part.get(name)) for name in ("x", "y", "font-size"))
     width = sum(ADVANCES[letter] for letter in part.text) * size / 1000
     if part.get("font-weight") == "bold":
@@ -299,6 +300,7 @@ def check(chart):
     drawn = subprocess.run([os.environ["PROGRAM"]], input=source, capture_output=True)
     assert drawn.returncode == 0, drawn.stderr
     root = xml.fromstring(drawn.stdout)
+    assert root.get("font-family") == "Helvetica, Arial, sans-serif", "ADVANCES is for this font"
     title, sections, note, boxes = read_page(root)
     check_says(title, chart.title)
     check_says(note, chart.note)
