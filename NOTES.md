@@ -1,11 +1,5 @@
 # Notes
 
-## Open questions about the spec
-- **What does "fit" mean?** We took it as: within the page's width, on no more lines than the series allows.
-- **Should series share a unit?** We assumed not, since they count different things. Each has its own key, so readers can't compare rows of different series by their length.
-- **What about negative values?** No number of icons shows one, so they're refused.
-- **Should there be a limit on the number of icons?** There's none. The largest settings allow some 45 million in a row, which takes 8 GB of memory.
-
 ## Rules that must always hold
 1. A row has as many whole icons as its value divided by the unit, rounded down, and a partial icon just when something is left over.
 2. A partial icon shows its fraction by area. Holes aren't ink, and ink where outlines overlap counts once.
@@ -15,8 +9,13 @@
 6. A mistake in the chart file is reported, and never drawn as a wrong chart.
 7. `-o` never replaces a chart file.
 8. A picture looks the same beside other pictures as it does alone, and the same chart always gives the same bytes.
+9. Every chart that's still accepted looks exactly as it did.
 
 ## Other rules
+- "Fit" means within the page's width, and on no more than the series' `lines`.
+- Each series has its own unit and key, so rows of different series can't be compared by their length.
+- Negative values are refused.
+- There's no limit on the number of icons.
 - A number has at most 18 digits on each side of its point. A comma is accepted only between thousands, so `1,5` is refused and `1,500` is fifteen hundred.
 - `width`, `size`, `block` and `lines` are whole numbers from 1 to 10,000.
 - A line holds whole blocks only. If not even one block fits, the chart is refused, and icons are never shrunk.
