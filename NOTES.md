@@ -8,8 +8,10 @@
 5. All icons in a series are its own drawing at the same size, and none covers another, or any text.
 6. A mistake in the chart file is reported, and never drawn as a wrong chart.
 7. `-o` never replaces a chart file.
-8. A picture looks the same beside other pictures as it does alone, and the same chart always gives the same bytes.
-9. Every chart that's still accepted looks exactly as it did.
+8. A picture looks the same beside other pictures as it does alone, unless an identical one above it is hidden. The same chart always gives the same bytes.
+9. Every chart that's still accepted looks exactly as it did, and so does any series without parts.
+10. Each part's ink in a row, counted in whole icons, is its number divided by the unit.
+11. Splitting rows into parts never changes their unit, their count of icons or their last cut.
 
 ## Other rules
 - "Fit" means within the page's width, and on no more than the series' `lines`.
@@ -21,14 +23,19 @@
 - A line holds whole blocks only. If not even one block fits, the chart is refused, and icons are never shrunk.
 - The part that's cut from an icon is shown in pale gray, on a white page. A partial icon takes a whole place, however little ink it has.
 - Rows keep their order, and each shows its exact value under its label. A row of 0 has no icons.
-- If a series has a partial icon, its key also shows half an icon, unless half the unit would need a 19th decimal place.
+- If a series has a partial or divided icon, its key also shows half an icon, unless half the unit would need a 19th decimal place.
+- In a series with parts, the key's unit icons are dark gray (`#55524d`). Every part follows them, even one that's 0 in every row.
 - The key's number is never broken across lines. Beside a very wide icon, it may run into the right margin.
 - An outline that crosses itself is filled by the even-odd rule, so a five-line star has an empty middle.
 - A hole may touch its outline, but is refused if it reaches outside it or overlaps another of its holes. So is an icon with no ink. In both cases, an area under 1/10,000 of `size` squared counts as none. Whatever its area, a hole is refused if it reaches beyond the outlines' box by more than 1/100 of its longer side.
 - An icon's box is the bounds of its corners, so any padding in the original drawing is dropped. An outline with no ink of its own still counts.
 - A line ends at any of Unicode's line breaks, such as a lone CR or a word processor's soft return.
-- A setting that's unknown, or given twice, is refused. A line that starts with a setting's name and a colon is never a row.
-- Rows may come before or after all of a series' outlines. A `hole:` or another setting may still follow the rows.
+- A setting that's unknown, or given twice, is refused, though `outline`, `hole` and `part` may repeat. A line that starts with a setting's name and a colon is never a row.
+- Rows may come before or after all of a series' outlines. A `hole:` or any other setting but `part:` may still follow the rows.
+- Two parts have the same name if they have the same words, however they're spaced. Capitals count, so `Social` and `social` differ.
+- A `color:` above a series' parts is reported at the first `part:`. If the palette runs out, the first part that's left without a color is named.
+- A `+` joins numbers only after a row's last `=`, so `65+ = 3` is a row in any series.
+- A row's text of parts may wrap at any space, even between a name and its number. A number that's too wide for the icons' room is refused, unless it's a 0, which isn't written.
 - Labels wrap at about a fifth of the page. Text is measured as Helvetica or Arial, so a wider font, or wide letters such as Œ and Ю, can run a little over.
 - `-o` replaces its file completely or not at all. It looks at the file before the chart is read for mistakes. One that it can't read is kept, with exit 3.
 - `-o` reads the start of a file as UTF-8, with ASCII's white space. So it keeps an SVG in UTF-16, and a file that has only white space.
