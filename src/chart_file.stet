@@ -1,13 +1,13 @@
 // Reads a chart file. Each line is a setting, as in "size: 32", or a row, as in "Leeds = 1,200".
 import unicode
 import ./amounts
-import ./charts { Chart, Color, Mistake, Row, Series, Style }
+import ./charts { Chart, Color, Mistake, Part, Row, Series, Style }
 import ./grid { Measure }
 import ./icons { Fill, Icon }
 import ./shapes { Point, Ring, Shape }
 
 type ChartSetting = title | note | width
-type SeriesSetting = outline | hole | fill | counts | singular | color | size | block | lines
+type SeriesSetting = outline | hole | fill | counts | singular | color | part | size | block | lines
 
 fn is_setting(name: Str) -> Bool {
   name == "series"
@@ -15,7 +15,7 @@ fn is_setting(name: Str) -> Bool {
     or SeriesSetting.from_name(name) is not none
 }
 
-// Series that name no color take these in turn.
+// Series that name no color take these in turn, and so do a series' parts.
 const palette: List<Color> = ["#c8452d", "#1f6f8b", "#3b7a45", "#b9801a", "#6b4c8a"]
 
 // Besides LF, these end a line in text that's pasted from a spreadsheet or a word processor.
@@ -113,8 +113,17 @@ fn Reader.set_chart(edit self, setting: ChartSetting, value: Value) {
 }
 
 fn Reader.set_series(edit self, setting: SeriesSetting, value: Value) {
-  if setting is not :outline | :hole { @mark_given(setting.name, value) }
+  if setting is :outline | :hole | :part {
+    @given.add(setting.name)
+  } else {
+    @mark_given(setting.name, value)
+  }
+
   edit draft = @draft else fail value.mistake("`{setting.name}` needs a `series:` line above it")
+  if @given.has("color") and @given.has("part") {
+    fail value.mistake("a series with parts can't have a `color:`, since each part has its own")
+  }
+
   draft.set(setting, value)
 }
 
@@ -138,6 +147,7 @@ type Draft {
   fill: Fill = :right,
   shapes: List<Shape> = [],
   shape_lines: List<Int> = [],
+  parts: PartDrafts = PartDrafts {},
   rows: List<Row> = [],
   has_row_below_outline: Bool = false,
 }
@@ -162,6 +172,10 @@ fn Draft.set(edit self, setting: SeriesSetting, value: Value) {
     :counts => @style.counts = value.text
     :singular => @style.singular = value.text
     :color => @style.color = value.color()
+    :part => {
+      if not @rows.is_empty() { fail value.mistake("a part belongs above its series' rows") }
+      @parts.add(value)
+    }
     :size => @size = value.measure()
     :block => @style.block = value.measure()
     :lines => @style.lines = value.measure()
@@ -188,7 +202,46 @@ fn Draft.finish(self) -> Series {
     }
   }
 
-  Series { line: @line, name: @name, icon, style: @style, rows: @rows }
+  Series { line: @line, name: @name, icon, style: @style, rows: @rows, parts: @parts.finish() }
+}
+
+// A series' `part:` lines. `names` and `colors` have those that they give, each in one spelling.
+type PartDrafts {
+  list: List<PartDraft> = [],
+  names: Set<Text> = Set(),
+  colors: Set<List<u8>> = Set(),
+}
+
+data PartDraft { line: Int, name: Text, color: Color? }
+
+fn PartDrafts.add(edit self, value: Value) {
+  part = value.part()
+  name = unicode.nfc(unicode.words(part.name).join(" "))
+  if not @names.add(name) {
+    fail value.mistake("another part of this series has this name")
+  }
+
+  if part.color is some(color) and not @colors.add(charts.full_spelling(color)) {
+    fail value.mistake("another part of this series has this color")
+  }
+
+  @list.push(part)
+}
+
+// The palette is shared out last, since a part may name a color that an earlier one would take.
+fn PartDrafts.finish(self) -> List<Part> {
+  if @list is [lone] {
+    fail Mistake { line: lone.line, message: "a series needs two or more parts, or none" }
+  }
+
+  var spare = palette.filter(color => not @colors.has(charts.full_spelling(color))).reversed()
+  @list.map(part => Part {
+    name: part.name,
+    color: part.color else spare.pop() else fail Mistake {
+      line: part.line,
+      message: "the palette has no color left for this part: give it one, as in `part: #333 Name`",
+    },
+  })
 }
 
 fn Value.mistake(self, message: Str) -> Mistake { Mistake { line: @line, message } }
@@ -209,6 +262,19 @@ fn Value.color(self) -> Color {
   Color.of(@text) else fail @mistake(
     "this color is too pale to show where an icon is cut: its red, green or blue has to be below d0"
   )
+}
+
+// Reads a name, after a color if the text starts with `#`.
+fn Value.part(self) -> PartDraft {
+  first_word = unicode.words(@text).first() else ""
+  var part = PartDraft { line: @line, name: @text, color: none }
+  if first_word.starts_with("#") {
+    part.color = Value { text: first_word, line: @line }.color()
+    part.name = unicode.trim(@text.trim_prefix(first_word))
+  }
+
+  if part.name.is_empty() { fail @mistake("this part has no name") }
+  part
 }
 
 // Reads corners as SVG's `points` has them, with commas or spaces between the numbers.

@@ -95,7 +95,7 @@ test "no setting can be given twice" {
   expect complaint("{on_chart}\n{on_chart}") == "2: `{on_chart.cut(':').0}` is set twice"
 }
 
-test "only a series' outlines and holes can be given twice" {
+test "only a series' outlines, holes and parts can be given twice" {
   line = each("fill: up", "counts: a", "singular: a", "color: #123", "block: 9", "lines: 9")
   expect complaint("{start}{line}\n{line}") == "4: `{line.cut(':').0}` is set twice"
 }
@@ -193,7 +193,7 @@ test "a setting that's written with an equals sign isn't drawn as a row" {
 // These are all the settings in the README.
 const settings: List<Text> = [
   "title", "note", "width", "series", "outline", "hole", "fill", "counts", "singular", "color",
-  "size", "block", "lines",
+  "part", "size", "block", "lines",
 ]
 
 test "no setting is taken for a row, wherever it is and whatever its value" {
@@ -257,3 +257,67 @@ test "so is a color of three digits" {
 }
 
 expect complaint("{start}color: #ffd700\na = 1") == "no complaint"
+
+// A series whose first `part:` is on line 3, and which has one row.
+fn with_parts(parts: [Str]) -> Text { "{start}{parts.map(part => "part: {part}\n").join("")}a = 1" }
+
+fn parts_of(parts: [Str]) -> List<Text> {
+  parse(with_parts(parts)).series[0].parts.map(part => "{part.color}/{part.name}")
+}
+
+test "a part has a name, after a color if it starts with #" {
+  expect parts_of(["#123 Social rent", "#456\u{a0}\t#1 Ward: a = 3", "Flat #789"])
+    == ["#123/Social rent", "#456/#1 Ward: a = 3", "#c8452d/Flat #789"]
+}
+
+test "a part with no color takes the first that no other part names or has taken" {
+  expect parts_of(["#1f6f8b a", "b", "c"]) == ["#1f6f8b/a", "#c8452d/b", "#3b7a45/c"]
+  expect parts_of(["a", "#C8452D b"]) == ["#1f6f8b/a", "#C8452D/b"]
+  expect parts_of(["a", "b", "c", "d", "e", "#000 f"]).map(part => "{part.cut('/').0}")
+    == ["#c8452d", "#1f6f8b", "#3b7a45", "#b9801a", "#6b4c8a", "#000"]
+}
+
+test "each series has parts of its own, and they don't change another's color" {
+  split = with_parts(["a", "#123 b"])
+  [first, plain, last] =
+    parse("{split}\n{start}a = 1\n{split}").series else panic("there are three")
+  expect first.parts == last.parts and plain.parts.is_empty() and plain.style.color == "#1f6f8b"
+}
+
+test "a part that finds no color left is reported" {
+  message = "the palette has no color left for this part: give it one, as in `part: #333 Name`"
+  expect complaint(with_parts(["a", "b", "c", "d", "e", "f", "g"])) == "8: {message}"
+  expect complaint(with_parts(["a", "b", "c", "d", "e", "#3B7A45 f"])) == "7: {message}"
+}
+
+test "a part that's alone, out of place or nameless is reported" {
+  expect complaint(with_parts(["a"])) == "3: a series needs two or more parts, or none"
+  expect complaint("part: a") == "1: `part` needs a `series:` line above it"
+  expect complaint("{with_parts(["a", "b"])}\npart: c")
+    == "6: a part belongs above its series' rows"
+  expect complaint("series:\na = 1\npart: b\npart: c") == "3: a part belongs above its series' rows"
+  expect complaint(with_parts(["a", each("", "#123", "#123 \u{a0}")])) == "4: this part has no name"
+}
+
+test "a part's color is checked as a series' is" {
+  expect complaint(with_parts(["a", "#e0e0e0 b"])) == "4: {too_pale}"
+  expect complaint(with_parts(["a", each("#1 Ward", "#123b", "# b", "#12g b")]))
+    == "4: expected a color such as #c8452d"
+}
+
+test "two parts can't have one name or one color, however it's spelled" {
+  name = each("Café noir", "#123 Café noir", "Café \t noir", "Cafe\u{301} noir")
+  expect complaint(with_parts(["Café noir", "b", name]))
+    == "5: another part of this series has this name"
+  expect complaint(with_parts(["#c33 a", "b", "{each("#c33", "#C33", "#CC3333")} c"]))
+    == "5: another part of this series has this color"
+}
+
+expect parts_of(["#c33 a", "#cc3334 A", "#c33000 b"]).size == 3
+
+test "a series with parts can't have a color, and the later line is named" {
+  message = "a series with parts can't have a `color:`, since each part has its own"
+  expect complaint("{start}color: #123\npart: a\npart: b") == "4: {message}"
+  expect complaint("{start}part: a\npart: b\ncolor: #123") == "5: {message}"
+  expect complaint("{with_parts(["a", "b"])}\ncolor: #123") == "6: {message}"
+}

@@ -22,7 +22,20 @@ pub fn Chart.fingerprint(self) -> Int {
 }
 
 // Rows that share an icon and a unit. `line` is where it starts in the chart file.
-pub data Series { line: Int, name: Text, icon: Icon, style: Style, rows: List<Row> }
+pub data Series {
+  line: Int,
+  name: Text,
+  icon: Icon,
+  style: Style,
+  rows: List<Row>,
+  parts: List<Part> = [],
+}
+
+// A chart without parts has the same fingerprint as before there were any.
+Series is Json { omits_defaults = true }
+
+// One of the things that a series' rows are split into.
+pub data Part { name: Text, color: Color }
 
 pub data Style {
   color: Color,
@@ -40,6 +53,14 @@ pub type Color = Text where is_color(it) and not is_pale(it)
 pub fn is_color(text: Str) -> Bool {
   digits = text.strip_prefix("#") else return false
   digits.size is 3 | 6 and digits.bytes.all(digit => digit.to_digit(16) is not none)
+}
+
+// The one spelling that all of a color's share, so that #c33 and #CC3333 are both #cc3333.
+pub fn full_spelling(color: Str) -> List<u8> {
+  match color.lower_ascii().bytes {
+    ['#', red, green, blue] => ['#', red, red, green, green, blue, blue]
+    six_digits => six_digits
+  }
 }
 
 // Red, green and blue are all d0 or more just when each starts with d, e or f, in either form.
