@@ -1,6 +1,6 @@
 // Reads a chart file. Each line is a setting, as in "size: 32", or a row, as in "Leeds = 1,200".
 import unicode
-import ./amounts
+import ./amounts { Amount }
 import ./charts { Chart, Color, Mistake, Part, Row, Series, Style }
 import ./grid { Measure }
 import ./icons { Fill, Icon }
@@ -89,7 +89,7 @@ fn Reader.add(edit self, text: Str, line: Int) {
 
   edit draft = @draft else fail Mistake { line, message: "a row needs a `series:` line above it" }
   value = Value { text: unicode.trim(number), line }
-  draft.rows.push(Row { label, value: value.amount() })
+  draft.rows.push(value.row(label, draft.parts.list.size))
   if not draft.shapes.is_empty() { draft.has_row_below_outline = true }
 }
 
@@ -246,7 +246,36 @@ fn PartDrafts.finish(self) -> List<Part> {
 
 fn Value.mistake(self, message: Str) -> Mistake { Mistake { line: @line, message } }
 
-fn Value.amount(self) -> amounts.Amount {
+// Reads a row's number, or one for each of its series' parts, joined by `+`.
+fn Value.row(self, label: Str, part_count: Int) -> Row {
+  if part_count == 0 {
+    if @text.has('+') {
+      fail @mistake("a `+` needs `part:` lines above its series' rows")
+    }
+
+    return Row { label, value: @amount() }
+  }
+
+  if @text.count("+") + 1 != part_count {
+    fail @mistake(
+      "expected {part_count.with_noun("number", "numbers")}: one for each part, joined by `+`"
+    )
+  }
+
+  parts = @text.split('+').map(number => Value { text: unicode.trim(number), line: @line }.amount())
+  var total: Amount = 0
+  for part in parts {
+    if total + part >= amounts.limit {
+      fail @mistake("a row's total can have at most 18 digits before its point")
+    }
+
+    total += part
+  }
+
+  Row { label, value: total, parts }
+}
+
+fn Value.amount(self) -> Amount {
   amounts.parse(@text) catch problem { fail @mistake(problem.message) }
 }
 

@@ -259,7 +259,9 @@ test "so is a color of three digits" {
 expect complaint("{start}color: #ffd700\na = 1") == "no complaint"
 
 // A series whose first `part:` is on line 3, and which has one row.
-fn with_parts(parts: [Str]) -> Text { "{start}{parts.map(part => "part: {part}\n").join("")}a = 1" }
+fn with_parts(parts: [Str]) -> Text {
+  "{start}{parts.map(part => "part: {part}\n").join("")}a = 1{" + 1".repeat(parts.size - 1)}"
+}
 
 fn parts_of(parts: [Str]) -> List<Text> {
   parse(with_parts(parts)).series[0].parts.map(part => "{part.color}/{part.name}")
@@ -320,4 +322,40 @@ test "a series with parts can't have a color, and the later line is named" {
   expect complaint("{start}color: #123\npart: a\npart: b") == "4: {message}"
   expect complaint("{start}part: a\npart: b\ncolor: #123") == "5: {message}"
   expect complaint("{with_parts(["a", "b"])}\ncolor: #123") == "6: {message}"
+}
+
+const two_parts = "{start}part: a\npart: b\n"
+
+test "a split row has a number for each part, and their exact sum" {
+  plus = each("+", " + ", "\u{a0}+\t")
+  [row] = parse("{two_parts}65+ = 1,200.1{plus}0.2").series[0].rows else panic("there's one row")
+  expect row.label == "65+" and amounts.format(row.value) == "1,200.3"
+  expect row.parts.map(number => amounts.format(number)) == ["1,200.1", "0.2"]
+}
+
+test "a row with the wrong count of numbers is reported" {
+  expect complaint("{two_parts}c = 1 + 2\nd = {each("3", "", "1 + 2 + 3", "+1 + 2")}")
+    == "6: expected 2 numbers: one for each part, joined by `+`"
+  expect complaint("{two_parts}c = 1 + 2\n{start}d = {each("1 + 2", "+1", "1+")}")
+    == "8: a `+` needs `part:` lines above its series' rows"
+}
+
+expect complaint("{start}65+ = 3") == "no complaint"
+
+test "each of a row's numbers is read as any other is" {
+  expect complaint("{two_parts}c = 3 + -1") == "5: icons can't show a negative number"
+  expect complaint("{two_parts}c = {each("1 +", "+ 1", "1,5 + 1")}")
+    == "5: expected a number such as 1200, 1,200 or 0.75"
+}
+
+test "a total has at most 18 digits before its point" {
+  message = "a row's total can have at most 18 digits before its point"
+  nines = "999,999,999,999,999,999"
+  expect parse("{two_parts}c = {nines} + 0.999999999999999999").series[0].rows[0].value
+    == amounts.limit - 1
+  expect complaint("{two_parts}c = {nines}.5 + 0.5") == "5: {message}"
+
+  // These would add up to more than an i128 holds.
+  many = List.filled_by(200, at => "part: #{at.hex(6)} {at}\n").join("")
+  expect complaint("{start}{many}c = {nines}{" + {nines}".repeat(199)}") == "203: {message}"
 }

@@ -29,10 +29,7 @@ pub data Series {
   style: Style,
   rows: List<Row>,
   parts: List<Part> = [],
-}
-
-// A chart without parts has the same fingerprint as before there were any.
-Series is Json { omits_defaults = true }
+} where every row in rows { row.parts.size == parts.size }
 
 // One of the things that a series' rows are split into.
 pub data Part { name: Text, color: Color }
@@ -45,7 +42,13 @@ pub data Style {
   lines: Measure = 2,      // the most lines that a row may take
 }
 
-pub data Row { label: Text, value: Amount }
+// `parts` has a number for each of its series' parts.
+pub data Row { label: Text, value: Amount, parts: List<Amount> = [] }
+  where parts.is_empty() or parts.sum() == value
+
+// Empty parts are left out of a fingerprint, so that a chart without any keeps its ids.
+Series is Json { omits_defaults = true }
+Row is Json { omits_defaults = true }
 
 // A pale color would hide the cut in a partial icon, whose missing part is pale gray.
 pub type Color = Text where is_color(it) and not is_pale(it)
