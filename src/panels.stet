@@ -3,10 +3,12 @@ import ./amounts { Amount }
 import ./charts { Mistake, Series }
 import ./grid { Grid, Measure, Pattern, Place, icons_keep_to_their_lines, icons_never_touch }
 import ./icons { Icon }
+import ./parts { Piece, Supply }
 import ./units { Unit }
 
-// One icon, and how much it stands for. It's whole if that's the unit.
-pub data Figure { place: Place, amount: Amount }
+// One icon, and how much it stands for. It's whole if that's the unit. In a series with parts, it
+// has a piece for each that has ink in it.
+pub data Figure { place: Place, amount: Amount, pieces: List<Piece> }
 
 // `rows` has the figures for each of the series' rows.
 pub data Panel { grid: Grid, unit: Unit, rows: List<List<Figure>> }
@@ -79,7 +81,7 @@ pub fn arrange(series: Series, width: Int) -> Panel {
   Panel {
     grid,
     unit,
-    rows: series.rows.map(row => figures(row.value, unit, grid, series.style.lines)),
+    rows: series.rows.map(row => figures(row.value, row.parts, unit, grid, series.style.lines)),
   }
 }
 
@@ -108,7 +110,13 @@ pub spec fn are_placed_apart(row: [Figure], icon: Icon, width: Int) -> Bool {
   }
 }
 
-fn figures(value: Amount, unit: Unit, grid: Grid, lines: Measure) -> List<Figure> {
+fn figures(
+  value: Amount,
+  numbers: [Amount],
+  unit: Unit,
+  grid: Grid,
+  lines: Measure,
+) -> List<Figure> {
   proved require value <= unit * (lines * grid.icons_per_line())
   claim shows(result, value, unit)
   claim every at, figure in result { figure.place == grid.place(at) }
@@ -126,7 +134,7 @@ fn figures(value: Amount, unit: Unit, grid: Grid, lines: Measure) -> List<Figure
   tally = units.tally(value, unit)
   count = tally.whole + Int(tally.left_over > 0)
 
-  var row = List<Figure>()
+  var row = List<Figure>(), supply = Supply(numbers)
   for at in 0..count {
     proof icons_keep_to_their_lines(grid, at, lines)
     spec place = grid.place(at)
@@ -138,7 +146,7 @@ fn figures(value: Amount, unit: Unit, grid: Grid, lines: Measure) -> List<Figure
     }
 
     amount = if at < tally.whole { unit } else { tally.left_over }
-    row.push(Figure { place: grid.place(at), amount })
+    row.push(Figure { place: grid.place(at), amount, pieces: supply.next_pieces(amount) })
   }
 
   row

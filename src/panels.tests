@@ -23,3 +23,48 @@ test "a narrower page or fewer lines make the unit larger" {
 }
 
 expect arrange(squares("a = 1"), 179) fails Mistake { line: 1, .. }
+
+// Each of the first row's icons, as "part:amount" for each of its pieces.
+fn pieces_in(rows: Str) -> List<Text> {
+  arrange(squares("part: a\npart: b\npart: c\nlines: 1\n{rows}"), 180).rows[0].map(figure => {
+    figure.pieces.map(piece => "{piece.part}:{amounts.format(piece.amount)}").join(" ")
+  })
+}
+
+test "each part starts where the last ended" {
+  expect pieces_in("a = 130 + 25 + 185") == ["0:100", "0:30 1:25 2:45", "2:100", "2:40"]
+  expect pieces_in("a = 200 + 100 + 30") == ["0:100", "0:100", "1:100", "2:30"]
+}
+
+test "parts can meet in the partial icon" {
+  expect pieces_in("a = 310 + 0.5 + 19.5")[3] == "0:10 1:0.5 2:19.5"
+}
+
+test "a part of 0 has no piece" {
+  expect pieces_in("a = 0.5 + 0 + 0.5") == ["0:0.5 2:0.5"]
+  expect pieces_in("a = 0 + 2 + 0") == ["1:1", "1:1"]
+  expect pieces_in("a = 0 + 0 + 0") == []
+}
+
+test "a row's parts, laid end to end, fill the icons that its total would get" (
+  first: u8,
+  second: u8,
+  others: List<u8>,
+) {
+  numbers = [first, second] + others
+  part_lines = List.filled_by(numbers.size, at => "part: #{at.hex(6)} {at}\n").join("")
+  split = arrange(squares("{part_lines}a = {numbers.map(number => "{number}").join("+")}"), 380)
+  total = arrange(squares("a = {numbers.sum(number => Int(number))}"), 380)
+  expect split.unit == total.unit
+  expect split.rows[0].map(figure => Figure { ..figure, pieces: [] }) == total.rows[0]
+
+  // Each thing that's counted is listed by its part, and an icon takes a unit's worth of them.
+  var things = List<Int>()
+  for part, number in numbers { things.grow_by(number, part) }
+
+  for at, expected in things.chunks(Int(split.unit / amounts.one)).list() {
+    expect split.rows[0][at].pieces == expected
+      .chunks_by(part => part)
+      .map(run => Piece { part: run[0], amount: run.size * amounts.one })
+  }
+}
