@@ -2,8 +2,10 @@
 import markup
 import ./amounts { Amount }
 import ./grid { Measure, Place }
+import ./icons { Window }
 import ./lettering { Paragraph }
-import ./svg { Stamp }
+import ./parts { Piece }
+import ./svg { Layer, Stamp }
 import ./units { Unit }
 
 // The rectangle that an icon, a paragraph or a rule takes up.
@@ -17,8 +19,8 @@ pub spec fn Area.is_clear_of(self, other: Area) -> Bool {
   @right <= other.left or other.right <= @left or @bottom <= other.top or other.bottom <= @top
 }
 
-// An icon on the page: the number of its stamp, and how much of a unit it shows.
-pub spec data DrawnIcon { stamp: Int, amount: Int, unit: Int }
+// An icon on the page: the number of its stamp, how much of a unit it shows, and in which parts.
+pub spec data DrawnIcon { stamp: Int, amount: Int, unit: Int, pieces: List<Piece> }
 
 // `areas` has an item for each thing that's been drawn, in order. `icons` has one for each icon,
 // and `texts` for each paragraph.
@@ -51,23 +53,53 @@ pub fn Canvas.is_blank(self) -> Bool { @body.text().is_empty() }
 // This draws nothing, but has to come before a stamp's icons.
 pub fn Canvas.define(edit self, stamp: Stamp) { @body.add(stamp.definition()) }
 
-// Draws an icon that stands for `amount`. It's whole if that's the unit.
-pub fn Canvas.add_icon(edit self, stamp: Stamp, amount: Amount, unit: Unit, at: Place) {
+// Draws an icon that stands for `amount`. It's whole if that's the unit. It has the colors of its
+// pieces' parts, or the stamp's own if it has no pieces.
+pub fn Canvas.add_icon(
+  edit self,
+  stamp: Stamp,
+  amount: Amount,
+  unit: Unit,
+  pieces: [Piece],
+  at: Place,
+) {
   spec area = area_at(at.x, at.y, stamp.icon.width, stamp.icon.height)
   proved require @has_room_for(area)
   claim @areas == old @areas + [area]
-  claim @icons == old @icons + [DrawnIcon { stamp: stamp.number, amount, unit }]
-  claim before Stamp.whole(_, place) { place == at and amount == unit }
-  claim before Stamp.partial(_, place, _) { place == at and amount != unit }
-  claim Stamp.whole.calls.size + Stamp.partial.calls.size == 1
+  claim @icons == old @icons + [DrawnIcon { stamp: stamp.number, amount, unit, pieces }]
+  claim before Stamp.whole(_, place, _) { place == at and amount == unit }
+  claim before Stamp.partial(_, place, _, _) { place == at and amount != unit }
+  claim before Stamp.divided(_, place, _, is_whole) { place == at and is_whole == (amount == unit) }
+  claim Stamp.whole.calls.size + Stamp.partial.calls.size + Stamp.divided.calls.size == 1
 
   @areas = proof_only(@areas + [area])
-  @icons = proof_only(@icons + [DrawnIcon { stamp: stamp.number, amount, unit }])
-  if amount == unit {
-    @body.add(stamp.whole(at))
+  @icons = proof_only(@icons + [DrawnIcon { stamp: stamp.number, amount, unit, pieces }])
+  color = if pieces is [only] { stamp.parts[only.part].color } else { stamp.color }
+  if pieces.size > 1 {
+    @body.add(stamp.divided(at, layers_of(stamp, pieces, unit), is_whole: amount == unit))
+  } else if amount == unit {
+    @body.add(stamp.whole(at, color))
   } else {
-    @body.add(stamp.partial(at, stamp.icon.window(F64(amount) / F64(unit))))
+    @body.add(stamp.partial(at, color, window_of(stamp, amount, unit)))
   }
+}
+
+fn window_of(stamp: Stamp, amount: Amount, unit: Unit) -> Window {
+  stamp.icon.window(F64(amount) / F64(unit))
+}
+
+// The pieces are added up exactly, so the last is cut just where their total would be.
+fn layers_of(stamp: Stamp, pieces: [Piece], unit: Unit) -> List<Layer> {
+  var layers = List<Layer>(), reached: Amount = 0
+  for piece in pieces {
+    reached += piece.amount
+    layers.push(Layer {
+      color: stamp.parts[piece.part].color,
+      window: window_of(stamp, reached, unit),
+    })
+  }
+
+  layers
 }
 
 pub fn Canvas.add_text(edit self, paragraph: Paragraph, at: Place) {

@@ -77,12 +77,12 @@ spec fn icons_of_series(panel: Panel, stamp: Int) -> [DrawnIcon] {
 }
 
 spec fn icons_of_row(row: [Figure], stamp: Int, unit: Int) -> [DrawnIcon] {
-  row.map(figure => DrawnIcon { stamp, amount: figure.amount, unit })
+  row.map(figure => DrawnIcon { stamp, amount: figure.amount, unit, pieces: figure.pieces })
 }
 
 // A whole icon, and then exactly half of one if any figure is partial and the unit can be halved.
 spec fn icons_of_key(panel: Panel, stamp: Int) -> [DrawnIcon] {
-  whole = DrawnIcon { stamp, amount: panel.unit, unit: panel.unit }
+  whole = DrawnIcon { stamp, amount: panel.unit, unit: panel.unit, pieces: [] }
   has_partial = any row in panel.rows {
     any figure in row { figure.amount < panel.unit }
   }
@@ -144,7 +144,14 @@ fn Page.add_series(edit self, series: Series, picture: Int, number: Int) {
   }
 
   panel = panels.arrange(series, @right - @icons_left())
-  stamp = Stamp { picture, number, icon: series.icon, color: series.style.color }
+  stamp = Stamp {
+    picture,
+    number,
+    icon: series.icon,
+    color: series.style.color,
+    parts: series.parts,
+  }
+
   @canvas.define(stamp)
   @add_paragraph(series.name, :heading)
 
@@ -203,7 +210,7 @@ fn Page.add_row(edit self, row: Row, figures: [Figure], unit: Unit, stamp: Stamp
     }
 
     at = Place { x: origin.x + figure.place.x, y: origin.y + figure.place.y }
-    @canvas.add_icon(stamp, figure.amount, unit, at)
+    @canvas.add_icon(stamp, figure.amount, unit, figure.pieces, at)
     bottom = max(bottom, at.y + stamp.icon.height)
   }
 
@@ -252,7 +259,7 @@ fn Page.add_key(edit self, panel: Panel, style: Style, stamp: Stamp) {
     words_left = left + stamp.icon.width + key_gap
     paragraph = Font.label.paragraph(words, @key_room(words_left, amount))
     band = Band { top, text_height: paragraph.height(), icon_height: stamp.icon.height }
-    @canvas.add_icon(stamp, amount, panel.unit, Place { x: left, y: band.icon_top() })
+    @canvas.add_icon(stamp, amount, panel.unit, [], Place { x: left, y: band.icon_top() })
     @canvas.add_text(paragraph, Place { x: words_left, y: band.text_top() })
     @y = max(@y, band.bottom())
     left += width + section_gap

@@ -54,6 +54,7 @@ test "triangles that share a web page with houses keep their own icons and cuts"
 // Even the same cut can't be shared, since a browser ignores a clipping path in a hidden picture.
 test "pictures that differ in any one thing share no id, and link only to their own" {
   chart = "title: a\nnote: b\n{wedges}counts: c\nLeeds = 925\n{houses}York = 430\n"
+    + "{split_wedges}Bath = 11 + 12 + 77"
   changes: List<(Text, Text)> = [
     ("title: a", "title: b"),
     ("note: b", "note: a"),
@@ -72,6 +73,9 @@ test "pictures that differ in any one thing share no id, and link only to their 
     ("925", "926"),
     ("430", "430.001"),
     ("430", "430\nHull = 0"),
+    ("11 + 12", "12 + 11"),
+    ("#200 b", "#201 b"),
+    ("#200 b", "#200 B"),
   ]
 
   var seen = Set<Text>()
@@ -193,6 +197,87 @@ test "every number stays in one piece, on the narrowest page that holds it" {
   for number in [value] + key_amounts(panels.arrange(chart.series[0], size)) {
     expect words.has(amounts.format(number))
   }
+}
+
+const split_homes = """
+  series: New homes
+    counts: homes
+    outline: 50,0 100,46 88,46 88,96 12,96 12,46 0,46
+    part: #1f6f8b Social
+    part: Shared
+    part: Market
+    Leeds = 630 + 25 + 1,685
+    York = 0 + 400 + 30
+  """
+
+const wine = """
+  series: Wine
+  fill: up
+  outline: 50,0 100,100 0,100
+  part: White wine
+  part: #C8452D Red wine
+  Jura = 0.75+1.25
+  Loire = 0 + 0
+  """
+
+// Each icon's colors, from the one on top to the one underneath. Each that's cut is followed by how
+// far it reaches, which is its window's `side`.
+fn paint_in(drawn: Str, side: Str) -> List<Text> {
+  var found = List<Text>()
+  for group in drawn.replace("\n  ", " ").replace("\n</g>", "").lines() {
+    lines = group.replace("> <", ">\n<")
+    colors = attributes(lines, "<use ", "fill")
+    if colors.is_empty() { continue }
+
+    var paint = colors[0]
+    for at, reach in attributes(lines, "<clipPath", side) {
+      paint = "{colors[at + 1]} to {reach}, {paint}"
+    }
+
+    found.push(paint)
+  }
+
+  found
+}
+
+// How far across a house is cut to show this share of its ink.
+fn house_cut(share: F64) -> Text {
+  chart_file.parse(split_homes).series[0].icon
+    .window(share).width
+    .to_fixed(6)
+    .without_trailing_zeros()
+}
+
+test "the parts color the icons in order, and divide those where they meet" {
+  (social, shared, market) = ("#1f6f8b", "#c8452d", "#3b7a45")
+  icons = paint_in(picture(split_homes), "width")
+  expect icons[..6].all(icon => icon == social)
+  expect icons[6] == "{social} to {house_cut(0.3)}, {shared} to {house_cut(0.55)}, {market}"
+  expect icons[7..23].all(icon => icon == market)
+  expect icons[23] == "{market} to {house_cut(0.4)}, #e3e1dc"
+  expect icons[24..28].all(icon => icon == shared)
+  expect icons[28] == "{market} to {house_cut(0.3)}, #e3e1dc"
+}
+
+test "an icon that fills upward is divided across" {
+  expect paint_in(picture(wine), "height")[..2] == ["#1f6f8b to 16, #C8452D", "#C8452D"]
+}
+
+const split_wedges =
+  "series:\nsize: 40\nlines: 1\noutline: 0,0 1,0 1,1\npart: #100 a\npart: #200 b\npart: #300 c\n"
+
+test "parts can meet in the partial icon, whose missing piece stays gray" {
+  expect paint_in(picture("{split_wedges}Leeds = 901 + 3 + 21"), "width")[9]
+    == "#100 to 4, #200 to 8, #300 to 20, #e3e1dc"
+  expect paint_in(picture("{split_wedges}Leeds = 901 + 0 + 24"), "width")[9]
+    == "#100 to 4, #300 to 20, #e3e1dc"
+}
+
+test "each cut in an icon has its own id" {
+  drawn = picture("{split_wedges}Leeds = 901 + 3 + 21\nYork = 1 + 3 + 96")
+  ids = attributes(drawn, "<clipPath", "id")
+  expect ids.size == 3 + 2 + 1 and Set.of(ids).size == ids.size  // The last is in the key.
+  expect attributes(drawn, "clip-path", "clip-path") == ids.map(id => "url(#{id})")
 }
 
 const town: Str = embed "../examples/town.chart"

@@ -1,6 +1,6 @@
 // Writes the parts of an SVG file.
 import markup
-import ./charts { Color }
+import ./charts { Color, Part }
 import ./grid { Place }
 import ./icons { Icon, Window }
 import ./lettering { Font }
@@ -39,7 +39,7 @@ pub fn rule(left: Int, right: Int, y: Int) -> Html {
 
 // A series' icon. It's defined once, and each copy is only moved, so they're all the same size.
 // Every id includes `picture`, the chart's fingerprint, since ids reach across a whole web page.
-pub data Stamp { picture: Int, number: Int, icon: read Icon, color: Color }
+pub data Stamp { picture: Int, number: Int, icon: read Icon, color: Color, parts: [Part] }
 
 pub fn Stamp.definition(self) -> Html {
   var paths = List<Html>()
@@ -50,22 +50,61 @@ pub fn Stamp.definition(self) -> Html {
   "<defs><g id=\"icon-{@picture}-{@number}\" fill-rule=\"evenodd\">\n{paths}</g></defs>\n"
 }
 
-pub fn Stamp.whole(self, at: Place) -> Html {
+pub fn Stamp.whole(self, at: Place, color: Str) -> Html {
   """
-    <use xlink:href="#icon-{@picture}-{@number}" x="{at.x}" y="{at.y}" fill="{@color}"/>
+    <use xlink:href="#icon-{@picture}-{@number}" x="{at.x}" y="{at.y}" fill="{color}"/>
 
     """
 }
 
 // No two icons share a place, so the place names the clipping path.
-pub fn Stamp.partial(self, at: Place, window: Window) -> Html {
+pub fn Stamp.partial(self, at: Place, color: Str, window: Window) -> Html {
   """
     <g transform="translate({at.x} {at.y})">
-      <clipPath id="cut-{@picture}-{at.x}-{at.y}"><rect x="{pixels(window.x)}" y="{pixels(window.y)}" width="{pixels(window.width)}" height="{pixels(window.height)}"/></clipPath>
+      <clipPath id="cut-{@picture}-{at.x}-{at.y}">{rectangle(window)}</clipPath>
       <use xlink:href="#icon-{@picture}-{@number}" fill="{ghost_color}"/>
-      <use xlink:href="#icon-{@picture}-{@number}" fill="{@color}" clip-path="url(#cut-{@picture}-{at.x}-{at.y})"/>
+      <use xlink:href="#icon-{@picture}-{@number}" fill="{color}" clip-path="url(#cut-{@picture}-{at.x}-{at.y})"/>
     </g>
 
+    """
+}
+
+// One part of a divided icon. Its window runs from the icon's start to where the part ends.
+pub data Layer { color: Str, window: Window }
+
+// An icon in which parts meet. Colors that only met edge to edge would let a hairline show between
+// them, so the last is painted first, and each one before it is painted on top.
+pub fn Stamp.divided(self, at: Place, layers: [Layer], is_whole: Bool) -> Html {
+  last = layers.size - 1
+  (ground, cut) = if is_whole {
+    (layers[last].color, layers[..last])
+  } else {
+    (ghost_color, layers)
+  }
+
+  var clips: Html = "", copies: Html = ""
+  for index, layer in reverse cut {
+    clips.add("""
+        <clipPath id="cut-{@picture}-{at.x}-{at.y}-{index}">{rectangle(layer.window)}</clipPath>
+
+      """)
+    copies.add("""
+        <use xlink:href="#icon-{@picture}-{@number}" fill="{layer.color}" clip-path="url(#cut-{@picture}-{at.x}-{at.y}-{index})"/>
+
+      """)
+  }
+
+  """
+    <g transform="translate({at.x} {at.y})">
+    {clips}  <use xlink:href="#icon-{@picture}-{@number}" fill="{ground}"/>
+    {copies}</g>
+
+    """
+}
+
+fn rectangle(window: Window) -> Html {
+  """
+    <rect x="{pixels(window.x)}" y="{pixels(window.y)}" width="{pixels(window.width)}" height="{pixels(window.height)}"/>
     """
 }
 
