@@ -1,7 +1,7 @@
 // Lays a chart out on its page, from top to bottom.
 import ./amounts { Amount }
 import ./canvas { Canvas, DrawnIcon }
-import ./charts { Chart, Row, Series, Style }
+import ./charts { Chart, Mistake, Part, Row, Series, Style }
 import ./grid { Place }
 import ./lettering { Font }
 import ./panels { Figure, Panel }
@@ -14,7 +14,8 @@ const label_gap = 20
 const row_padding = 10
 const rule_gap = 14
 const section_gap = 36
-const key_gap = 8  // between a key's icon and its words
+const caption_gap = 4  // between a row's icons and the text of its parts
+const key_gap = 8      // between a key's icon and its words
 
 // Returns the SVG file.
 pub fn draw(chart: Chart) -> Text {
@@ -24,7 +25,7 @@ pub fn draw(chart: Chart) -> Text {
 
 fn lay_out(chart: Chart) -> Page {
   spec room = chart.width - 2 * margin - label_width(chart) - label_gap
-  claim fails == any series in chart.series { room < panels.pattern_of(series).width_of(1) }
+  claim fails == any series in chart.series { not fits(series, room) }
   claim if succeeds { result.canvas.width == chart.width }
 
   // Each series is arranged in all the room beside the labels.
@@ -52,7 +53,7 @@ fn lay_out(chart: Chart) -> Page {
       panels.arrange(chart.series[at], room) returns panel and identical(panel, page.panels[at])
     }
 
-    invariant every at in 0..index { room >= panels.pattern_of(chart.series[at]).width_of(1) }
+    invariant every at in 0..index { fits(chart.series[at], room) }
 
     page.start_section()
     page.add_series(series, picture, number: index + 1)
@@ -64,6 +65,13 @@ fn lay_out(chart: Chart) -> Page {
   }
 
   page
+}
+
+// The room beside the labels holds a block of the series' icons, and each number that's under them.
+spec fn fits(series: Series, room: Int) -> Bool {
+  panels.pattern_of(series).width_of(1) <= room and every row in series.rows {
+    every number in row.parts { number == 0 or number_width(number) <= room }
+  }
 }
 
 // The icons that a page should have, in order. The first series has stamp 1, and so on.
@@ -103,12 +111,14 @@ fn label_width(chart: Chart) -> Int {
   for series in chart.series {
     for row in series.rows {
       width = max(width, min(Font.label.width(row.label), chart.width / 5))
-      width = max(width, Font.small.width(amounts.format(row.value)))
+      width = max(width, number_width(row.value))
     }
   }
 
   width
 }
+
+fn number_width(number: Amount) -> Int { Font.small.width(amounts.format(number)) }
 
 // `right` is where the right margin starts, and `y` is the bottom of what's been drawn.
 type Page {
@@ -135,7 +145,7 @@ fn Page.add_paragraph(edit self, text: Str, font: Font) {
 
 fn Page.add_series(edit self, series: Series, picture: Int, number: Int) {
   spec room = old (@right - @icons_left())
-  claim fails == (room < panels.pattern_of(series).width_of(1))
+  claim fails == not fits(series, room)
   claim @label_width == old @label_width and @right == old @right
   claim if succeeds {
     panels.arrange(series, room) returns arranged
@@ -144,6 +154,7 @@ fn Page.add_series(edit self, series: Series, picture: Int, number: Int) {
   }
 
   panel = panels.arrange(series, @right - @icons_left())
+  check_part_numbers(series, @right - @icons_left())
   stamp = Stamp {
     picture,
     number,
@@ -170,7 +181,31 @@ fn Page.add_series(edit self, series: Series, picture: Int, number: Int) {
   @panels = proof_only(@panels + [panel])
 }
 
-// The label and value go beside the first line of icons.
+// A caption can wrap anywhere but in a number.
+fn check_part_numbers(series: Series, room: Int) {
+  for row in series.rows {
+    for number in row.parts {
+      if number > 0 and number_width(number) > room {
+        fail Mistake {
+          line: series.line,
+          message: "{amounts.format(number)} is too wide to write under these icons: raise `width`",
+        }
+      }
+    }
+  }
+}
+
+// The text under a row's icons, as in "Social 630 · Market 1,685". It leaves out any part of 0.
+fn caption_of(row: Row, parts: [Part]) -> Text {
+  var entries = List<Text>()
+  for at, number in row.parts {
+    if number > 0 { entries.push("{parts[at].name} {amounts.format(number)}") }
+  }
+
+  entries.join(" · ")
+}
+
+// The label and value go beside the first line of icons, and any caption goes under the last.
 fn Page.add_row(edit self, row: Row, figures: [Figure], unit: Unit, stamp: Stamp) {
   proved require panels.shows(figures, row.value, unit)
   proved require @icons_left() <= @right
@@ -178,14 +213,19 @@ fn Page.add_row(edit self, row: Row, figures: [Figure], unit: Unit, stamp: Stamp
   claim @label_width == old @label_width and @right == old @right
   claim @canvas.icons == old @canvas.icons + icons_of_row(figures, stamp.number, unit)
 
-  // Its words are its label, and then its value.
-  claim @canvas.texts.size == old @canvas.texts.size + 2
-  claim @canvas.texts[@canvas.texts.size - 2] == row.label
-  claim amounts.amount_of(@canvas.texts[@canvas.texts.size - 1]) == row.value
+  // Its words are its label, then its value, and then its caption if it has one.
+  spec first_text = old @canvas.texts.size
+  spec text_count = if caption_of(row, stamp.parts).is_empty() { 2 } else { 3 }
+  claim @canvas.texts.size == first_text + text_count
+  claim @canvas.texts[first_text] == row.label
+  claim amounts.amount_of(@canvas.texts[first_text + 1]) == row.value
+  claim if text_count == 3 {
+    @canvas.texts[first_text + 2] == caption_of(row, stamp.parts)
+  }
 
   // The row is below all that came before it, and its icons keep the places that they were given.
   spec first = old @canvas.areas.size
-  claim @canvas.areas.size == first + figures.size + 2
+  claim @canvas.areas.size == first + figures.size + text_count
   claim every at in first..@canvas.areas.size { @canvas.areas[at].top >= old @y }
   claim every at, figure in figures {
     @canvas.areas[first + at].left == @icons_left() + figure.place.x
@@ -199,7 +239,7 @@ fn Page.add_row(edit self, row: Row, figures: [Figure], unit: Unit, stamp: Stamp
   band = Band { top: @y, text_height, icon_height: stamp.icon.height }
 
   origin = Place { x: @icons_left(), y: band.icon_top() }
-  var bottom = band.bottom()
+  var icons_bottom = origin.y
   for index, figure in figures {
     // What's been drawn is above the row or right of its labels, so their column is still free.
     invariant every area in @canvas.areas { area.bottom <= @y or area.left >= origin.x }
@@ -211,12 +251,19 @@ fn Page.add_row(edit self, row: Row, figures: [Figure], unit: Unit, stamp: Stamp
 
     at = Place { x: origin.x + figure.place.x, y: origin.y + figure.place.y }
     @canvas.add_icon(stamp, figure.amount, unit, figure.pieces, at)
-    bottom = max(bottom, at.y + stamp.icon.height)
+    icons_bottom = max(icons_bottom, at.y + stamp.icon.height)
   }
 
   @canvas.add_text(label, Place { x: margin, y: band.text_top() })
   @canvas.add_text(value, Place { x: margin, y: band.text_top() + label.height() })
-  @y = bottom
+  @y = max(band.bottom(), icons_bottom)
+
+  caption = caption_of(row, stamp.parts)
+  if not caption.is_empty() {
+    paragraph = Font.small.paragraph(caption, @right - origin.x)
+    @canvas.add_text(paragraph, Place { x: origin.x, y: icons_bottom + caption_gap })
+    @y = max(@y, icons_bottom + caption_gap + paragraph.height())
+  }
 }
 
 // The key's entries go side by side if there's room, and otherwise one below the other.

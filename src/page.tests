@@ -280,6 +280,58 @@ test "each cut in an icon has its own id" {
   expect attributes(drawn, "clip-path", "clip-path") == ids.map(id => "url(#{id})")
 }
 
+// Each line of small text, which is a row's value or a line of its caption.
+fn small_text(drawn: Str) -> List<Text> {
+  drawn.lines()
+    .filter(line => line.contains(`font-size="12"`))
+    .map(line => { "{line.trim_suffix("</text>").cut('>').1 else ""}" })
+}
+
+test "a row's total is under its label, and its caption leaves out parts of 0" {
+  expect small_text(picture(split_homes))
+    == ["2,340", "Social 630 · Shared 25 · Market 1,685", "430", "Shared 400 · Market 30"]
+  expect small_text(picture(wine)) == ["2", "White wine 0.75 · Red wine 1.25", "0"]
+}
+
+test "a caption is right under the last line of icons, however tall the label is" {
+  label = each("a", "word ".repeat(40))
+  drawn = picture("{split_wedges.replace("lines: 1", "lines: 2")}{label} = 18 + 0 + 0")
+  tops = attributes(drawn, "#100", "y")
+  expect tops[0] != tops[17]
+  expect attributes(drawn, ">a 18<", "x") == attributes(drawn, "#100", "x")[..1]
+
+  // An icon is 40 pixels high, and a small line's baseline is 12 below its top.
+  expect attributes(drawn, ">a 18<", "y")[0].to_int()
+    == tops[17].to_int().map(top => top + 40 + 4 + 12)
+}
+
+// A chart whose icons have just this much room, beside a total of 2,000,000.
+fn with_room(room: Int, numbers: Str) -> Text {
+  width = 2 * margin + Font.small.width("2,000,000") + label_gap + room
+  "width: {width}\n{split_wedges.replace("size: 40", "size: 1\nblock: 1")}= {numbers}"
+}
+
+test "a caption wraps in the icons' room, and a number that would break is refused" {
+  room = each(1..130)
+  chart = with_room(room, "1,234,567.5 + 0 + 765,432.5")
+  if room < Font.small.width("1,234,567.5") {
+    expect picture(chart) fails Mistake { line: 2, .. }
+    return
+  }
+
+  lines = small_text(picture(chart))[1..]
+  expect lines.join(" ") == "a 1,234,567.5 · c 765,432.5"
+  expect lines.all(line => Font.small.width(line) <= room)
+}
+
+test "a 0 isn't written, so it needs no room" {
+  expect small_text(
+    picture(
+      "{with_room(1, "0 + 0 + 0")}\n{wedges}block: 1\n= 2,000,000".replace("size: 40", "size: 1")
+    )
+  ) == ["0", "2,000,000"]
+}
+
 const town: Str = embed "../examples/town.chart"
 
 test "a damaged chart is drawn or refused, and never crashes" (position: u16, new_byte: u8?) {
