@@ -124,3 +124,42 @@ test "any amount of white space may come first" with scenarios {
 test "whatever fails, the picture is the old one or the new one" with scenarios {
   with_tool(() => check_all_or_nothing("chart -o old.svg"))
 }
+
+const homes = "series: Homes\noutline: 50,0 100,46 88,46 88,96 12,96 12,46 0,46\n"
+
+test "a chart with parts is saved" with scenarios {
+  split = each(
+    "series: New homes\n  counts: homes\n  outline: 50,0 100,46 88,46 88,96 12,96 12,46 0,46\n"
+      + "  part: #1f6f8b Social\n  part: Shared\n  part: Market\n"
+      + "  Leeds = 630 + 25 + 1,685\n  York = 0 + 400 + 30\n",
+    "series: Wine\nfill: up\noutline: 50,0 100,100 0,100\n"
+      + "part: White wine\npart: #C8452D Red wine\nJura = 0.75+1.25\nLoire = 0 + 0\n",
+  )
+  with_tool(() => {
+    expect run_command("-o split.svg", input: split) == CommandResult {}
+    expect read_file("split.svg") is some(saved) and saved.contains(" · ")
+  })
+}
+
+test "a mistake in a series' parts is reported" with scenarios {
+  parts = "part: Social\npart: Market\n"
+  leeds = "Leeds = 630 + 1,710\n"
+  mistakes: List<(Text, Text)> = [
+    ("{parts}{leeds}York = 430\n", "line 6"),
+    ("part: #c33 Social\npart: #CC3333 Market\n{leeds}", "line 4"),
+    ("part: Social\npart: #e0e0e0 Market\n{leeds}", "pale"),
+    ("{parts}color: #3b7a45\n{leeds}", "line 5"),
+    (
+      "{parts}Leeds = 999,999,999,999,999,998 + 1\nYork = 999,999,999,999,999,999.5 + 0.5\n",
+      "line 6",
+    ),
+    ("{parts}{leeds}series: Trees\noutline: 50,0 90,80 10,80\nLeeds = 300 + 65\n", "line 8"),
+  ]
+
+  with_tool(() => {
+    for (lines, complaint) in mistakes {
+      run = run_command("", input: "{homes}{lines}")
+      expect run.exit_code == 1 and run.stdout == "" and run.stderr.contains(complaint)
+    }
+  })
+}

@@ -1,10 +1,11 @@
 // Lays a chart out on its page, from top to bottom.
 import ./amounts { Amount }
 import ./canvas { Canvas, DrawnIcon }
-import ./charts { Chart, Mistake, Part, Row, Series, Style }
+import ./charts { Chart, Color, Mistake, Part, Row, Series, Style }
 import ./grid { Place }
 import ./lettering { Font }
 import ./panels { Figure, Panel }
+import ./parts { Piece }
 import ./svg { Stamp }
 import ./units { Unit }
 
@@ -16,6 +17,9 @@ const rule_gap = 14
 const section_gap = 36
 const caption_gap = 4  // between a row's icons and the text of its parts
 const key_gap = 8      // between a key's icon and its words
+
+// In a series with parts, the key's unit belongs to none of them.
+const unit_color: Color = "#55524d"
 
 // Returns the SVG file.
 pub fn draw(chart: Chart) -> Text {
@@ -88,14 +92,25 @@ spec fn icons_of_row(row: [Figure], stamp: Int, unit: Int) -> [DrawnIcon] {
   row.map(figure => DrawnIcon { stamp, amount: figure.amount, unit, pieces: figure.pieces })
 }
 
-// A whole icon, and then exactly half of one if any figure is partial and the unit can be halved.
+// The unit's icons, and then a whole one for each part.
 spec fn icons_of_key(panel: Panel, stamp: Int) -> [DrawnIcon] {
+  icons_of_unit(panel, stamp) + range_list(0, panel.part_count).map(part => DrawnIcon {
+    stamp,
+    amount: panel.unit,
+    unit: panel.unit,
+    pieces: [Piece { part, amount: panel.unit }],
+  })
+}
+
+// A whole icon, and then exactly half of one if any figure is partial or divided, and the unit can
+// be halved.
+spec fn icons_of_unit(panel: Panel, stamp: Int) -> [DrawnIcon] {
   whole = DrawnIcon { stamp, amount: panel.unit, unit: panel.unit, pieces: [] }
-  has_partial = any row in panel.rows {
-    any figure in row { figure.amount < panel.unit }
+  has_cut = any row in panel.rows {
+    any figure in row { figure.amount < panel.unit or figure.pieces.size > 1 }
   }
 
-  if has_partial and panel.unit % 2 == 0 {
+  if has_cut and panel.unit % 2 == 0 {
     [whole, DrawnIcon { ..whole, amount: panel.unit / 2 }]
   } else {
     [whole]
@@ -155,13 +170,8 @@ fn Page.add_series(edit self, series: Series, picture: Int, number: Int) {
 
   panel = panels.arrange(series, @right - @icons_left())
   check_part_numbers(series, @right - @icons_left())
-  stamp = Stamp {
-    picture,
-    number,
-    icon: series.icon,
-    color: series.style.color,
-    parts: series.parts,
-  }
+  color = if series.parts.is_empty() { series.style.color } else { unit_color }
+  stamp = Stamp { picture, number, icon: series.icon, color, parts: series.parts }
 
   @canvas.define(stamp)
   @add_paragraph(series.name, :heading)
@@ -269,25 +279,26 @@ fn Page.add_row(edit self, row: Row, figures: [Figure], unit: Unit, stamp: Stamp
 // The key's entries go side by side if there's room, and otherwise one below the other.
 fn Page.add_key(edit self, panel: Panel, style: Style, stamp: Stamp) {
   proved require margin + stamp.icon.width <= @right
+  proved require stamp.parts.size == panel.part_count
   claim @label_width == old @label_width and @right == old @right
   claim @canvas.icons == old @canvas.icons + icons_of_key(panel, stamp.number)
 
-  // Each of those icons has words that say how much it stands for.
+  // Each of those icons has words that say how much it stands for, or else its part's name.
   spec first = old @canvas.texts.size
-  claim @canvas.texts.size == first + icons_of_key(panel, stamp.number).size
-  claim every at, icon in icons_of_key(panel, stamp.number) {
-    says_amount(@canvas.texts[first + at], icon.amount)
-  }
+  spec unit_icons = icons_of_unit(panel, stamp.number)
+  claim @canvas.texts.size == first + unit_icons.size + stamp.parts.size
+  claim every at, icon in unit_icons { says_amount(@canvas.texts[first + at], icon.amount) }
+  claim every at, part in stamp.parts { @canvas.texts[first + unit_icons.size + at] == part.name }
 
   @y += rule_gap
   @canvas.add_rule(margin, @right, @y)
   @y += rule_gap
 
   var left = margin, top = @y
-  for index, amount in key_amounts(panel) {
-    invariant @canvas.texts.size == first + index and every at in 0..index {
-      says_amount(@canvas.texts[first + at], icons_of_key(panel, stamp.number)[at].amount)
-    }
+  entries = key_entries(panel, style, stamp.parts)
+  for index, entry in entries {
+    invariant @canvas.texts.size == first + index
+      and every at in 0..index { @canvas.texts[first + at] == entries[at].words }
 
     invariant left >= margin and margin <= top <= @y
 
@@ -296,17 +307,20 @@ fn Page.add_key(edit self, panel: Panel, style: Style, stamp: Stamp) {
       area.bottom <= top or (left > margin and area.right <= left)
     }
 
-    words = key_words(amount, style)
-    width = stamp.icon.width + key_gap + Font.label.width(words)
+    width = stamp.icon.width + key_gap + Font.label.width(entry.words)
     if left > margin and left + width > @right {
       left = margin
       top = @y + key_gap
     }
 
     words_left = left + stamp.icon.width + key_gap
-    paragraph = Font.label.paragraph(words, @key_room(words_left, amount))
+    paragraph = Font.label.paragraph(entry.words, @key_room(words_left, entry))
     band = Band { top, text_height: paragraph.height(), icon_height: stamp.icon.height }
-    @canvas.add_icon(stamp, amount, panel.unit, [], Place { x: left, y: band.icon_top() })
+    @canvas.add_icon(stamp, entry.amount, panel.unit, entry.pieces, Place {
+      x: left,
+      y: band.icon_top(),
+    })
+
     @canvas.add_text(paragraph, Place { x: words_left, y: band.text_top() })
     @y = max(@y, band.bottom())
     left += width + section_gap
@@ -314,20 +328,39 @@ fn Page.add_key(edit self, panel: Panel, style: Style, stamp: Stamp) {
 }
 
 // The room for a key's words. Their number is never broken, so it may run into the margin. That's
-// always enough, since the labels' column holds a value that's at most one digit shorter.
-fn Page.key_room(self, left: Int, amount: Amount) -> Int {
+// always enough, since the labels' column holds a value that's at most one digit and a point or a
+// comma shorter.
+fn Page.key_room(self, left: Int, entry: KeyEntry) -> Int {
   claim left + result <= @canvas.width
 
-  room = max(@right - left, Font.label.width(amounts.format(amount)))
+  room = max(@right - left, entry.number_width)
   if left + room > @canvas.width { panic("the key's number fits beside its icon") }
   room
 }
 
-// If a series has partial icons, its key shows a half too, since half the ink isn't always half
-// the way across.
+// An icon in the key, and its words. A part's has a name and no number.
+data KeyEntry { amount: Amount, pieces: List<Piece> = [], words: Text, number_width: Int = 0 }
+
+fn key_entries(panel: Panel, style: Style, parts: [Part]) -> List<KeyEntry> {
+  for_unit = key_amounts(panel).map(amount => KeyEntry {
+    amount,
+    words: key_words(amount, style),
+    number_width: Font.label.width(amounts.format(amount)),
+  })
+
+  for_unit + List.filled_by(parts.size, part => KeyEntry {
+    amount: panel.unit,
+    pieces: [Piece { part, amount: panel.unit }],
+    words: parts[part].name,
+  })
+}
+
+// If a series has partial or divided icons, its key shows a half too, since half the ink isn't
+// always half the way across.
 fn key_amounts(panel: Panel) -> List<Amount> {
-  has_partial = panel.rows.any(row => row.any(figure => figure.amount < panel.unit))
-  if has_partial and panel.unit % 2 == 0 { [panel.unit, panel.unit / 2] } else { [panel.unit] }
+  has_cut =
+    panel.rows.any(row => row.any(figure => figure.amount < panel.unit or figure.pieces.size > 1))
+  if has_cut and panel.unit % 2 == 0 { [panel.unit, panel.unit / 2] } else { [panel.unit] }
 }
 
 // The words start with an equals sign, and the next of them is the amount.

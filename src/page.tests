@@ -332,6 +332,48 @@ test "a 0 isn't written, so it needs no room" {
   ) == ["0", "2,000,000"]
 }
 
+// The words of each entry in the key of a chart with one series.
+fn key_text(drawn: Str) -> List<Text> {
+  key = drawn.cut_text(`height="1" fill`).1 else panic("a key starts with a rule")
+  key.lines()
+    .filter(line => line.starts_with("<text"))
+    .map(line => { "{line.trim_suffix("</text>").cut('>').1 else ""}" })
+}
+
+test "the key has a gray unit and half, and then each part" {
+  drawn = picture(split_homes)
+  expect key_text(drawn) == ["= 100 homes", "= 50 homes", "Social", "Shared", "Market"]
+  expect paint_in(drawn, "width")[29..]
+    == ["#55524d", "#55524d to 16, #e3e1dc", "#1f6f8b", "#c8452d", "#3b7a45"]
+}
+
+test "the key has a half just when an icon is partial or divided" {
+  expect key_text(picture(wine)) == ["= 1", "= 0.5", "White wine", "Red wine"]
+  expect key_text(picture("{split_wedges}a = 200 + 0 + 725")) == ["= 100", "= 50", "a", "b", "c"]
+  expect key_text(picture("{split_wedges}a = 200 + 0 + 700")) == ["= 100", "a", "b", "c"]
+  expect key_text(picture("{split_wedges}a = 0 + 0 + 0")) == ["= 1", "a", "b", "c"]
+}
+
+test "the half of a divided icon stays in one piece, on the narrowest page that holds it" {
+  var total: Amount = 10
+  for _ in 0..each(0..35) { total *= 10 }
+
+  // The total is one icon, so the half has a digit that no value has.
+  size = 200
+  drawn = picture("""
+    width: {2 * margin + Font.small.width(amounts.format(total)) + label_gap + size}
+    series:
+    size: {size}
+    block: 1
+    lines: 1
+    outline: 0,0 1,0 1,1
+    part: a
+    part: b
+    = {amounts.format(total / 2)} + {amounts.format(total / 2)}
+    """)
+  expect key_text(drawn).any(line => line.words().has(amounts.format(total / 2)))
+}
+
 const town: Str = embed "../examples/town.chart"
 
 test "a damaged chart is drawn or refused, and never crashes" (position: u16, new_byte: u8?) {

@@ -11,14 +11,16 @@ import ./units { Unit }
 pub data Figure { place: Place, amount: Amount, pieces: List<Piece> }
 
 // `rows` has the figures for each of the series' rows.
-pub data Panel { grid: Grid, unit: Unit, rows: List<List<Figure>> }
+pub data Panel { grid: Grid, unit: Unit, rows: List<List<Figure>>, part_count: Size }
 
 // Lays out a series whose icons have `width` pixels of the page.
 pub fn arrange(series: Series, width: Int) -> Panel {
   require width <= 10_000
   claim fails == (width < pattern_of(series).width_of(1))
   claim if succeeds {
-    units.is_round(result.unit) and result.rows.size == series.rows.size
+    units.is_round(result.unit)
+      and result.rows.size == series.rows.size
+      and result.part_count == series.parts.size
   }
 
   claim if succeeds {
@@ -82,6 +84,7 @@ pub fn arrange(series: Series, width: Int) -> Panel {
     grid,
     unit,
     rows: series.rows.map(row => figures(row.value, row.parts, unit, grid, series.style.lines)),
+    part_count: series.parts.size,
   }
 }
 
