@@ -375,14 +375,16 @@ test "the half of a divided icon stays in one piece, on the narrowest page that 
 }
 
 const town: Str = embed "../examples/town.chart"
+const made_of_parts: Str = embed "../examples/parts.chart"
 
 test "a damaged chart is drawn or refused, and never crashes" (position: u16, new_byte: u8?) {
-  var damaged = copy town.bytes
+  chart = each(town, made_of_parts)
+  var damaged = copy chart.bytes
   index = Int(position) % damaged.size
   if new_byte is some(byte) { damaged[index] = byte } else { damaged.truncate(index) }
 
   drawn = picture(damaged.utf8_lossy()) catch mistake {
-    expect 1 <= mistake.line <= town.count("\n") + 1
+    expect 1 <= mistake.line <= chart.count("\n") + 1
     return
   }
 

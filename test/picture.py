@@ -1,5 +1,6 @@
 #!/usr/bin/env python3
 """Draws random charts with the built program, and checks each rule on the SVG, as a reader would."""
+import math
 import os
 import random
 import re
@@ -11,25 +12,28 @@ from fractions import Fraction
 
 SVG = "{http://www.w3.org/2000/svg}"
 HREF = "{http://www.w3.org/1999/xlink}href"
+MARGIN = 32
 
 # Helvetica's widths, in thousandths of the font's size, for the letters in WORDS and in numbers.
 WORDS = ["Wood", "mown", "illicit", "<&>", "Mammoth", "Woodmillwoodmillwoodmillwoodmill"]
 ADVANCES = {
     **dict.fromkeys("0123456789adhno", 556),
-    **dict.fromkeys(" ,.t", 278),
+    **dict.fromkeys(" ,.t·", 278),
     **dict.fromkeys("=<>", 584),
     **{"i": 222, "l": 222, "c": 500, "&": 667, "w": 722, "m": 833, "M": 833, "W": 944},
 }
 
 # What the designer asks for. A drawing is a list of shapes, each an outline and then its holes.
 Chart = namedtuple("Chart", "width title note series")
-Series = namedtuple("Series", "name counts color block lines size fill drawing rows")
-Row = namedtuple("Row", "label value")
+Series = namedtuple("Series", "name counts color block lines size fill drawing rows parts")
+Row = namedtuple("Row", "label value numbers")
+Part = namedtuple("Part", "name color")
 
-# What's on the page. `window` is the part of a partial icon that's inked, and None in a whole one.
-Icon = namedtuple("Icon", "x y shapes color window")
+# What's on the page. An icon's layers go from the top down, and have no window if they're uncut.
+Icon = namedtuple("Icon", "x y shapes layers")
+Layer = namedtuple("Layer", "color window")
 Text = namedtuple("Text", "words size box")
-Group = namedtuple("Group", "icons texts")  # a row, or an entry of the key
+Group = namedtuple("Group", "icons texts caption")  # a row, or an entry of the key
 Section = namedtuple("Section", "heading rows key")
 
 
@@ -60,7 +64,8 @@ def random_series(rng):
         size=rng.randint(8, 50),
         fill=rng.choice(["right", "up"]),
         drawing=[frame] + [[scribble(-20, 120, 6)] for _ in range(rng.randint(0, 3))],
-        rows=[Row(random_words(rng), value) for value in values],
+        rows=[Row(random_words(rng), value, []) for value in values],
+        parts=[],
     )
 
 
@@ -75,17 +80,37 @@ def random_chart(rng):
     return Chart(width, random_words(rng), random_words(rng), all_series)
 
 
+def split_series(rng, series):
+    """The same totals in parts. Some are 0, some are slivers, and some end on a round number."""
+    count = rng.choice([2, 2, 3, 7])
+    parts = [Part(f"{random_words(rng)} {at}", random_color(rng)) for at in range(count)]
+
+    def split_row(row):
+        ends = [Decimal(0)]
+        for _ in parts[1:]:
+            step = (row.value - ends[-1]) * rng.choice([0, 1, 2, 30, 50, 100]) / 100
+            place = Decimal(1).scaleb(rng.choice([-4, row.value.adjusted() - 1]))
+            ends.append(ends[-1] + step // place * place)
+        ends.append(row.value)
+        return row._replace(numbers=[end - start for start, end in zip(ends, ends[1:])])
+
+    return series._replace(color="#55524d", parts=parts, rows=list(map(split_row, series.rows)))
+
+
 def chart_file(chart):
     lines = [f"width: {chart.width}", f"title: {chart.title}", f"note: {chart.note}"]
     for series in chart.series:
         lines.append(f"series: {series.name}")
-        for setting in ("counts", "color", "block", "lines", "size", "fill"):
+        for setting in ("counts", "block", "lines", "size", "fill"):
             lines.append(f"{setting}: {getattr(series, setting)}")
+        parts = [f"part: {color} {name}" for name, color in series.parts]
+        lines += parts or [f"color: {series.color}"]
         for shape in series.drawing:
             for index, ring in enumerate(shape):
                 corners = " ".join(f"{x},{y}" for x, y in ring)
                 lines.append(f"{'hole' if index else 'outline'}: {corners}")
-        lines += [f"{row.label} = {row.value:f}" for row in series.rows]
+        for label, value, numbers in series.rows:
+            lines.append(f"{label} = " + " + ".join(f"{number:f}" for number in numbers or [value]))
     return "\n".join(lines)
 
 
@@ -132,15 +157,20 @@ def read_icon(part, shapes_by_id, clips_by_id):
     """Follows an icon's links by their ids, as a viewer does."""
     if part.tag == f"{SVG}use":
         assert set(part.attrib) == {HREF, "x", "y", "fill"}, "an icon is only moved"
-        x, y, ink, window = part.get("x"), part.get("y"), part, None
+        x, y, ground, inks = part.get("x"), part.get("y"), part, []
     else:
         x, y = re.fullmatch(r"translate\((\d+) (\d+)\)", part.get("transform")).groups()
-        _, ghost, ink = part
+        ground, *inks = (child for child in part if child.tag != f"{SVG}clipPath")
+        assert set(ground.attrib) == {HREF, "fill"}, "an icon is only moved"
+
+    layers = [Layer(ground.get("fill"), None)]
+    for ink in inks:
         assert set(ink.attrib) == {HREF, "fill", "clip-path"}, "an icon is only moved and cut"
-        assert ghost.attrib == {HREF: ink.get(HREF), "fill": "#e3e1dc"}, "the rest is pale gray"
+        assert ink.get(HREF) == ground.get(HREF), "its layers are all one drawing"
         [clip] = clips_by_id[re.fullmatch(r"url\(#(.+)\)", ink.get("clip-path")).group(1)]
         window = [float(clip.get(name)) for name in ("x", "y", "width", "height")]
-    return Icon(int(x), int(y), shapes_by_id[ink.get(HREF)], ink.get("fill"), window)
+        layers.insert(0, Layer(ink.get("fill"), window))
+    return Icon(int(x), int(y), shapes_by_id[ground.get(HREF)], layers)
 
 
 def read_text(part):
@@ -160,15 +190,16 @@ def read_page(root):
     shapes = {f"#{icon.get('id')}": read_shapes(icon) for icon in root.findall(f"{SVG}defs/{SVG}g")}
     clips = {clip.get("id"): clip for clip in root.iter(f"{SVG}clipPath")}
 
-    # A row ends with its value. The key starts with a rule, and each of its entries with an icon.
+    # A row ends with its value, and then any caption, which is right of the labels. The key starts
+    # with a rule, and each of its entries with an icon.
     title, sections, note, boxes = [], [], [], []
-    row, in_key = Group([], []), False
+    row, in_key = Group([], [], []), False
     for part in root[1:]:
         if part.tag == f"{SVG}defs":
             sections.append(Section([], [], []))
             in_key = False
         elif part.tag == f"{SVG}rect":
-            assert row == Group([], []), "every row has a value"
+            assert row == Group([], [], []), "every row has a value"
             boxes.append(tuple(int(part.get(name)) for name in ("x", "y", "width", "height")))
             in_key = True
         elif part.tag == f"{SVG}text":
@@ -180,16 +211,18 @@ def read_page(root):
                 sections[-1].heading.append(text)
             elif in_key:
                 (note if text.size == 12 else sections[-1].key[-1].texts).append(text)
+            elif text.size == 12 and text.box[0] > MARGIN:
+                sections[-1].rows[-1].caption.append(text)
             else:
                 row.texts.append(text)
                 if text.size == 12:
                     sections[-1].rows.append(row)
-                    row = Group([], [])
+                    row = Group([], [], [])
         else:
             icon = read_icon(part, shapes, clips)
             boxes.append((icon.x, icon.y, *extent(icon.shapes)))
             if in_key:
-                sections[-1].key.append(Group([icon], []))
+                sections[-1].key.append(Group([icon], [], []))
             else:
                 row.icons.append(icon)
     return title, sections, note, boxes
@@ -219,23 +252,53 @@ def check_drawing(shapes, series):
         assert error < 0.0001, "it's the right icon"
 
 
-def check_cut(icon, share, fill):
+def check_cut(icon, window, share, fill):
     width, height = extent(icon.shapes)
-    left, top, across, down = icon.window
+    left, top, across, down = window
     assert left == 0 and top + down > height - 0.0001, "the ink starts at the bottom left"
     assert top == 0 if fill == "right" else across >= width, "it's cut the way that it fills"
 
     # A scan line that a horizontal edge falls on is off by up to 1/800 of the box.
-    inked = ink_in(icon.shapes, *icon.window) / ink_in(icon.shapes, 0, 0, width, height)
+    inked = ink_in(icon.shapes, *window) / ink_in(icon.shapes, 0, 0, width, height)
     assert abs(inked - share) < 0.005, "the ink is the right share"
 
 
+def check_ink(icons, amounts, unit, fill):
+    """`amounts` has a color and a number for each stretch of a row, and they're laid end to end."""
+    total = sum(Fraction(number) for _, number in amounts)
+    assert len(icons) == math.ceil(total / unit), "the count is right"
+
+    # The colors in each icon, and the share of its ink that's used up by the end of each.
+    expected, start = [[] for _ in icons], 0
+    for color, number in amounts:
+        end = start + Fraction(number) / unit
+        if number:
+            for index in range(math.floor(start), math.ceil(end)):
+                expected[index].append((color, min(end - index, 1)))
+        start = end
+    if total % unit:
+        expected[-1].append(("#e3e1dc", 1))
+
+    # Each layer runs on under those above it, so there's no gap, and the last fills what's left.
+    for icon, stretches in zip(icons, expected):
+        for layer, (color, share) in zip(icon.layers, stretches, strict=True):
+            assert layer.color == color, "the colors are in order, and the rest is pale gray"
+            assert (layer.window is None) == (share == 1), "a color is cut just where it ends"
+            if layer.window:
+                check_cut(icon, layer.window, share, fill)
+
+
 def check_key(series, key):
-    """Returns the number in each of the key's entries, of which the first is the unit."""
+    """Returns the number in each of the key's entries for the unit, of which that's the first."""
     unit = Decimal(re.match(r"=([\d,.]+)", letters(key[0].texts)).group(1).replace(",", ""))
     assert unit.normalize().as_tuple().digits in ((1,), (2,), (5,)), "the unit is round"
-    numbers = [unit, unit / 2] if any(row.value % unit for row in series.rows) else [unit]
-    for number, entry in zip(numbers, key, strict=True):
+
+    # Some icon is partial or divided unless every number is so many whole icons.
+    has_cut = any(number % unit for row in series.rows for number in row.numbers or [row.value])
+    numbers = [unit, unit / 2] if has_cut else [unit]
+    for part, entry in zip(series.parts, key[len(numbers) :], strict=True):
+        check_says(entry.texts, part.name)
+    for number, entry in zip(numbers, key[: len(numbers)], strict=True):
         check_says(entry.texts, f"= {written(number)} {series.counts}")
         assert any(written(number) in text.words for text in entry.texts), "a number isn't broken"
     return numbers
@@ -252,32 +315,45 @@ def box_around(texts):
     return x, top - 4, max(text.box[2] for text in texts), y + height - top + 8
 
 
-def check_series(series, section):
+def check_caption(series, row, drawn, right):
+    numbers = zip(series.parts, row.numbers)
+    shown = [(part.name, written(number)) for part, number in numbers if number]
+    check_says(drawn.caption, " · ".join(f"{name} {number}" for name, number in shown))
+    words = iter(word for text in drawn.caption for word in text.words.split())
+    assert all(number in words for _, number in shown), "a number isn't broken"
+
+    for index, (line, _, (x, y, width, _)) in enumerate(drawn.caption):
+        below = y - drawn.icons[-1].y - extent(drawn.icons[-1].shapes)[1]
+        assert x == drawn.icons[0].x and 0 < below - 16 * index < 10, "it's just under the icons"
+        assert x + width <= right or len(line) == 1, "it wraps in their room"
+
+
+def check_series(series, section, right):
     check_says(section.heading, series.name)
     key_numbers = check_key(series, section.key)
     unit, [sample] = Fraction(key_numbers[0]), section.key[0].icons
     check_drawing(sample.shapes, series)
 
     size = extent(sample.shapes)
-    for row, (icons, texts) in zip(series.rows, section.rows, strict=True):
+    for row, drawn in zip(series.rows, section.rows, strict=True):
+        icons, texts, _ = drawn
+        check_caption(series, row, drawn, right)
         check_says(texts[:-1], row.label)
         assert texts[-1].words == written(row.value), "a row shows its exact value"
         if icons:
             check_beside(box_around(texts), (icons[0].x, icons[0].y, *size))
-    for [icon], texts in section.key:
+    for [icon], texts, _ in section.key:
         check_beside((icon.x, icon.y, *size), box_around(texts))
 
     # The key's entries follow the same rules as the rows.
-    numbers = [Fraction(number) for number in [row.value for row in series.rows] + key_numbers]
-    for number, (icons, _) in zip(numbers, section.rows + section.key):
-        whole, left_over = divmod(number, unit)
-        is_whole = [icon.window is None for icon in icons]
-        assert is_whole == [True] * whole + [False] * (left_over > 0), "the count is right"
+    colors = [part.color for part in series.parts] or [series.color]
+    expected = [list(zip(colors, row.numbers or [row.value])) for row in series.rows]
+    expected += [[(series.color, number)] for number in key_numbers]
+    expected += [[(part.color, unit)] for part in series.parts]
+    for amounts, (icons, _, _) in zip(expected, section.rows + section.key, strict=True):
+        check_ink(icons, amounts, unit, series.fill)
         assert all(icon.shapes is sample.shapes for icon in icons), "a series has one icon"
-        assert all(icon.color == series.color for icon in icons), "it has the series' color"
         assert len({icon.y for icon in icons}) <= series.lines, "the row keeps to its lines"
-        if left_over:
-            check_cut(icons[-1], left_over / unit, series.fill)
         for index in range(1, len(icons)):
             step = icons[index].x - icons[index - 1].x
             if series.block > 1:
@@ -295,9 +371,14 @@ def check_boxes(boxes, page_width, page_height):
         beside.append((x, x + width, y + height))
 
 
-def check(chart):
+def draw(chart):
     source = chart_file(chart).encode()
-    drawn = subprocess.run([os.environ["PROGRAM"]], input=source, capture_output=True)
+    return subprocess.run([os.environ["PROGRAM"]], input=source, capture_output=True)
+
+
+def check(chart):
+    """Returns the sections of its picture."""
+    drawn = draw(chart)
     assert drawn.returncode == 0, drawn.stderr
     root = xml.fromstring(drawn.stdout)
     assert root.get("font-family") == "Helvetica, Arial, sans-serif", "ADVANCES is for this font"
@@ -305,18 +386,59 @@ def check(chart):
     check_says(title, chart.title)
     check_says(note, chart.note)
     for series, section in zip(chart.series, sections, strict=True):
-        check_series(series, section)
+        check_series(series, section, chart.width - MARGIN)
 
     height = int(root.get("height"))
     assert root.get("width") == str(chart.width)
     assert root.get("viewBox") == f"0 0 {chart.width} {height}", "the whole page is in view"
     check_boxes(boxes, chart.width, height)
+    return sections
+
+
+def layout_of(section):
+    """The unit, each icon's place in its row, and the cut in each partial icon."""
+    rows = [
+        [
+            (x, y - icons[0].y, layers[-1].color == "#e3e1dc" and layers[-2].window)
+            for x, y, _, layers in icons
+        ]
+        for icons, _, _ in section.rows
+    ]
+    return letters(section.key[0].texts), rows
+
+
+def has_wide_number(series, section, right):
+    """The program allows a digit 0.56 of the font's size, and a comma or a point half of that."""
+    return any(
+        sum(560 if letter.isdigit() else 280 for letter in written(number)) * 12
+        > (right - drawn.icons[0].x) * 1000
+        for row, drawn in zip(series.rows, section.rows)
+        for number in row.numbers
+        if number
+    )
+
+
+def check_split(chart, unsplit):
+    """`unsplit` has the sections that the chart's totals get alone."""
+    starts = [at + 1 for at, line in enumerate(chart_file(chart).split("\n")) if "series:" in line]
+    for series, section, line in zip(chart.series, unsplit, starts):
+        if has_wide_number(series, section, chart.width - MARGIN):
+            refused = draw(chart)
+            assert refused.returncode == 1 and not refused.stdout
+            assert re.match(f"figures: line {line}: .* too wide", refused.stderr.decode())
+            return
+
+    assert list(map(layout_of, check(chart))) == list(map(layout_of, unsplit)), "only colors change"
 
 
 for seed in range(150):
-    chart = random_chart(random.Random(seed))
+    rng = random.Random(seed)
+    chart = random_chart(rng)
     try:
-        check(chart)
+        sections = check(chart)
+        mixed = [rng.choice([series] + 3 * [split_series(rng, series)]) for series in chart.series]
+        chart = chart._replace(series=mixed)
+        check_split(chart, sections)
     except Exception:
         print(chart_file(chart))
         raise
