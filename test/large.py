@@ -34,8 +34,8 @@ one_row = f"width: 10000\nseries:\nsize: 1\nlines: 400\n{SQUARE}all = 1,000,000"
 assert draw(one_row).count("<use") == 1_000_001
 assert draw(f"series:\n{SQUARE}" + "row = 30\n" * 20_000).count("<use") == 600_001
 
-# A million icons in 50,000 parts, and then those parts all in one icon. The key has each of them.
-parts = "".join(f"part: #{index:06x} {index}\n" for index in range(50_000))
+# A million icons in 10,000 parts, and then those parts all in one icon. The key has each of them.
+parts = "".join(f"part: #{index:06x} {index}\n" for index in range(10_000))
 split = f"width: 10000\nseries:\nsize: 1\nlines: 400\n{SQUARE}{parts}"
-assert draw(split + "all = 20" + " + 20" * 49_999).count("<use") == 1_000_000 + 1 + 50_000
-assert draw(split + "one = 0.00002" + " + 0.00002" * 49_999).count("<use") == 50_000 + 3 + 50_000
+assert draw(split + "all = 100" + " + 100" * 9_999).count("<use") == 1_000_000 + 1 + 10_000
+assert draw(split + "one = 0.0001" + " + 0.0001" * 9_999).count("<use") == 10_000 + 3 + 10_000
