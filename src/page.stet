@@ -73,7 +73,11 @@ fn lay_out(chart: Chart) -> Page {
 
 // The room beside the labels holds a block of the series' icons, and each number that's under them.
 spec fn fits(series: Series, room: Int) -> Bool {
-  panels.pattern_of(series).width_of(1) <= room and every row in series.rows {
+  panels.pattern_of(series).width_of(1) <= room and part_numbers_fit(series, room)
+}
+
+spec fn part_numbers_fit(series: Series, room: Int) -> Bool {
+  every row in series.rows {
     every number in row.parts { number == 0 or number_width(number) <= room }
   }
 }
@@ -184,7 +188,8 @@ fn Page.add_series(edit self, series: Series, picture: Int, number: Int) {
         + panel.rows[..index].flat_map(figures => icons_of_row(figures, number, panel.unit))
 
     @y += row_gap
-    @add_row(row, panel.rows[index], panel.unit, stamp)
+    icons_bottom = @add_row(row, panel.rows[index], panel.unit, stamp)
+    @add_caption(caption_of(row, series.parts), icons_bottom)
   }
 
   @add_key(panel, series.style, stamp)
@@ -193,6 +198,8 @@ fn Page.add_series(edit self, series: Series, picture: Int, number: Int) {
 
 // A caption can wrap anywhere but in a number.
 fn check_part_numbers(series: Series, room: Int) {
+  claim succeeds == part_numbers_fit(series, room)
+
   for row in series.rows {
     for number in row.parts {
       if number > 0 and number_width(number) > room {
@@ -215,27 +222,24 @@ fn caption_of(row: Row, parts: [Part]) -> Text {
   entries.join(" · ")
 }
 
-// The label and value go beside the first line of icons, and any caption goes under the last.
-fn Page.add_row(edit self, row: Row, figures: [Figure], unit: Unit, stamp: Stamp) {
+// The label and value go beside the first line of icons. Returns the bottom of the last line.
+fn Page.add_row(edit self, row: Row, figures: [Figure], unit: Unit, stamp: Stamp) -> Int {
   proved require panels.shows(figures, row.value, unit)
   proved require @icons_left() <= @right
   proved require panels.are_placed_apart(figures, stamp.icon, @right - @icons_left())
   claim @label_width == old @label_width and @right == old @right
   claim @canvas.icons == old @canvas.icons + icons_of_row(figures, stamp.number, unit)
 
-  // Its words are its label, then its value, and then its caption if it has one.
-  spec first_text = old @canvas.texts.size
-  spec text_count = if caption_of(row, stamp.parts).is_empty() { 2 } else { 3 }
-  claim @canvas.texts.size == first_text + text_count
-  claim @canvas.texts[first_text] == row.label
-  claim amounts.amount_of(@canvas.texts[first_text + 1]) == row.value
-  claim if text_count == 3 {
-    @canvas.texts[first_text + 2] == caption_of(row, stamp.parts)
-  }
+  // Its words are its label, and then its value.
+  claim @canvas.texts.size == old @canvas.texts.size + 2
+  claim @canvas.texts[@canvas.texts.size - 2] == row.label
+  claim amounts.amount_of(@canvas.texts[@canvas.texts.size - 1]) == row.value
+
+  claim @is_free_under_icons(result)
 
   // The row is below all that came before it, and its icons keep the places that they were given.
   spec first = old @canvas.areas.size
-  claim @canvas.areas.size == first + figures.size + text_count
+  claim @canvas.areas.size == first + figures.size + 2
   claim every at in first..@canvas.areas.size { @canvas.areas[at].top >= old @y }
   claim every at, figure in figures {
     @canvas.areas[first + at].left == @icons_left() + figure.place.x
@@ -253,6 +257,8 @@ fn Page.add_row(edit self, row: Row, figures: [Figure], unit: Unit, stamp: Stamp
   for index, figure in figures {
     // What's been drawn is above the row or right of its labels, so their column is still free.
     invariant every area in @canvas.areas { area.bottom <= @y or area.left >= origin.x }
+    invariant icons_bottom >= origin.y
+      and every area in @canvas.areas { area.bottom <= icons_bottom }
     invariant @canvas.areas.size == first + index
     invariant every at in 0..index {
       @canvas.areas[first + at].left == origin.x + figures[at].place.x
@@ -267,13 +273,27 @@ fn Page.add_row(edit self, row: Row, figures: [Figure], unit: Unit, stamp: Stamp
   @canvas.add_text(label, Place { x: margin, y: band.text_top() })
   @canvas.add_text(value, Place { x: margin, y: band.text_top() + label.height() })
   @y = max(band.bottom(), icons_bottom)
+  icons_bottom
+}
 
-  caption = caption_of(row, stamp.parts)
-  if not caption.is_empty() {
-    paragraph = Font.small.paragraph(caption, @right - origin.x)
-    @canvas.add_text(paragraph, Place { x: origin.x, y: icons_bottom + caption_gap })
-    @y = max(@y, icons_bottom + caption_gap + paragraph.height())
-  }
+// Below `bottom`, nothing has been drawn to the right of the labels.
+spec fn Page.is_free_under_icons(self, bottom: Int) -> Bool {
+  bottom >= 0
+    and every area in @canvas.areas { area.bottom <= bottom or area.right <= @icons_left() }
+}
+
+// A caption goes right under its row's icons, even if the label reaches further down.
+fn Page.add_caption(edit self, caption: Str, icons_bottom: Int) {
+  proved require @is_free_under_icons(icons_bottom)
+  claim @label_width == old @label_width and @right == old @right
+  claim @canvas.icons == old @canvas.icons
+
+  if caption.is_empty() { return }
+
+  paragraph = Font.small.paragraph(caption, @right - @icons_left())
+  top = icons_bottom + caption_gap
+  @canvas.add_text(paragraph, Place { x: @icons_left(), y: top })
+  @y = max(@y, top + paragraph.height())
 }
 
 // The key's entries go side by side if there's room, and otherwise one below the other.
