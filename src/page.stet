@@ -287,6 +287,7 @@ fn Page.add_caption(edit self, caption: Str, icons_bottom: Int) {
   proved require @is_free_under_icons(icons_bottom)
   claim @label_width == old @label_width and @right == old @right
   claim @canvas.icons == old @canvas.icons
+  claim if not caption.is_empty() { @canvas.texts == old @canvas.texts + [caption] }
 
   if caption.is_empty() { return }
 

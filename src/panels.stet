@@ -27,6 +27,10 @@ pub fn arrange(series: Series, width: Int) -> Panel {
     every at, row in series.rows { shows(result.rows[at], row.value, result.unit) }
   }
 
+  claim if succeeds {
+    every at, row in series.rows { is_split_into(result.rows[at], row.parts) }
+  }
+
   // The grid is for this series' icons and blocks, and has all of the width.
   claim if succeeds {
     result.grid.width == width
@@ -88,6 +92,24 @@ pub fn arrange(series: Series, width: Int) -> Panel {
   }
 }
 
+// Splitting a series' rows changes neither its unit, nor any icon's place or amount.
+pub proof fn parts_change_only_colors(split: Series, plain: Series, width: Int) {
+  require width <= 10_000
+  require pattern_of(split) == pattern_of(plain) and split.style.lines == plain.style.lines
+  require split.rows.map(row => row.value) == plain.rows.map(row => row.value)
+  claim if arrange(plain, width) returns before and arrange(split, width) returns after {
+    after.unit == before.unit
+      and after.rows.size == before.rows.size
+      and every at, row in before.rows { are_alike(after.rows[at], row) }
+  }
+}
+
+spec fn are_alike(row: [Figure], other: [Figure]) -> Bool {
+  row.size == other.size and every at, figure in row {
+    figure.place == other[at].place and figure.amount == other[at].amount
+  }
+}
+
 pub fn pattern_of(series: Series) -> Pattern {
   Pattern {
     icon_width: series.icon.width,
@@ -100,6 +122,35 @@ pub fn pattern_of(series: Series) -> Pattern {
 pub spec fn shows(row: [Figure], value: Int, unit: Unit) -> Bool {
   row.size == value / unit + Int(value % unit > 0) and every at, figure in row {
     figure.amount == if at < value / unit { unit } else { value % unit }
+  }
+}
+
+// Each part's ink in the row adds up to its number. The parts come in order and fill each icon.
+pub spec fn is_split_into(row: [Figure], numbers: [Amount]) -> Bool {
+  has_ink_of(row, numbers) and every at, figure in row {
+    is_filled(figure, numbers.size) and (at == 0 or follows(figure, row[at - 1]))
+  }
+}
+
+spec fn has_ink_of(row: [Figure], numbers: [Amount]) -> Bool {
+  every part, number in numbers {
+    row.sum(figure => parts.ink_of(figure.pieces, part)) == number
+  }
+}
+
+// Its pieces are in order, and each has some ink. If the series has parts, they make up its amount.
+spec fn is_filled(figure: Figure, part_count: Int) -> Bool {
+  (part_count == 0 or figure.pieces.sum(piece => piece.amount) == figure.amount)
+    and every at, piece in figure.pieces {
+      piece.amount > 0
+        and piece.part < part_count
+        and (at == 0 or figure.pieces[at - 1].part < piece.part)
+    }
+}
+
+spec fn follows(later: Figure, earlier: Figure) -> Bool {
+  every first in earlier.pieces {
+    every second in later.pieces { first.part <= second.part }
   }
 }
 
@@ -121,7 +172,9 @@ fn figures(
   lines: Measure,
 ) -> List<Figure> {
   proved require value <= unit * (lines * grid.icons_per_line())
+  proved require numbers.is_empty() or numbers.sum() == value
   claim shows(result, value, unit)
+  claim is_split_into(result, numbers)
   claim every at, figure in result { figure.place == grid.place(at) }
   claim every at, figure in result {
     every earlier in 0..at {
@@ -139,6 +192,18 @@ fn figures(
 
   var row = List<Figure>(), supply = Supply(numbers)
   for at in 0..count {
+    invariant supply.numbers == numbers
+    invariant numbers.is_empty() or supply.left() == max(value - at * unit, 0)
+    invariant every part in 0..numbers.size {
+      row.sum(figure => parts.ink_of(figure.pieces, part)) == supply.given(part)
+    }
+
+    invariant every earlier, figure in row {
+      is_filled(figure, numbers.size) and (earlier == 0 or follows(figure, row[earlier - 1]))
+    }
+
+    invariant every piece in (row.last()?.pieces else []) { piece.part <= supply.part }
+
     proof icons_keep_to_their_lines(grid, at, lines)
     spec place = grid.place(at)
     prove every earlier in 0..at {
@@ -152,5 +217,7 @@ fn figures(
     row.push(Figure { place: grid.place(at), amount, pieces: supply.next_pieces(amount) })
   }
 
+  prove supply.left() == 0
+  prove has_ink_of(row, numbers)
   row
 }
