@@ -257,8 +257,6 @@ fn Page.add_row(edit self, row: Row, figures: [Figure], unit: Unit, stamp: Stamp
   for index, figure in figures {
     // What's been drawn is above the row or right of its labels, so their column is still free.
     invariant every area in @canvas.areas { area.bottom <= @y or area.left >= origin.x }
-    invariant icons_bottom >= origin.y
-      and every area in @canvas.areas { area.bottom <= icons_bottom }
     invariant @canvas.areas.size == first + index
     invariant every at in 0..index {
       @canvas.areas[first + at].left == origin.x + figures[at].place.x

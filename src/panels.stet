@@ -192,7 +192,6 @@ fn figures(
 
   var row = List<Figure>(), supply = Supply(numbers)
   for at in 0..count {
-    invariant supply.numbers == numbers
     invariant numbers.is_empty() or supply.left() == max(value - at * unit, 0)
     invariant every part in 0..numbers.size {
       row.sum(figure => parts.ink_of(figure.pieces, part)) == supply.given(part)

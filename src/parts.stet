@@ -40,11 +40,6 @@ pub fn Supply.next_pieces(edit self, amount: Amount) -> List<Piece> {
 
   var pieces = List<Piece>(), wanted = amount
   while wanted > 0 and @part < @numbers.size {
-    invariant @numbers == old @numbers and @part >= old @part
-    invariant every part in 0..@numbers.size {
-      @given(part) == (old self).given(part) + ink_of(pieces, part)
-    }
-
     invariant pieces.sum(piece => piece.amount) == amount - wanted
     invariant @left() == (old self).left() - (amount - wanted)
 
