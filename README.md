@@ -1,6 +1,6 @@
 # Rows of Little Figures
 
-`figures` draws a pictogram chart. You give it numbers, and an icon as polygon outlines. It chooses a round value for one icon, wraps each row into blocks that are easy to count, cuts the last icon so that the right share of its ink remains, and writes an SVG with a key.
+`figures` draws a pictogram chart. You give it numbers, and an icon as polygon outlines. It chooses a round value for one icon, wraps each row into blocks that are easy to count, cuts the last icon so that the right share of its ink remains, and writes an SVG with a key. A row can be split into colored parts.
 
     stet build -o tmp/figures
     tmp/figures examples/town.chart -o tmp/town.svg
@@ -9,7 +9,7 @@ With no chart file it reads standard input, and with no `-o` it prints. It exits
 
 `-o` replaces an existing file only if it's empty, or begins with `<svg` or `<?xml` after any byte order mark and white space. Any other file, and the chart file itself, is left untouched, with exit 2. The file's name doesn't matter, and a link is judged by what it leads to. Devices and pipes are simply written to.
 
-Any number of pictures can be pasted into one web page or SVG, since their ids include a hash of the chart. Two copies of the very same picture have the same ids, so don't hide the first with `display: none`, or the browser may leave the second's partial icons uncut.
+Any number of pictures can be pasted into one web page or SVG, since their ids include a hash of the chart. Two copies of the very same picture have the same ids, so don't hide the first with `display: none`, or the browser may leave the second's partial and divided icons uncut.
 
 ## The chart file
 
@@ -40,11 +40,28 @@ The last `=` ends a row's label, so `Women (n = 412) = 63` is a row. A label can
 | `fill` | whether a partial icon fills toward the `right`, or `up` like a bottle | `right` |
 | `counts`, `singular` | what the key calls the things, and just one of them | |
 | `color` | `#rrggbb` or `#rgb`. If red, green and blue are all `d0` or more, it's refused as too pale to show a cut | from a palette |
+| `part` | one of the parts that the rows are split into, as described below | |
 | `size` | the icon's longer side in pixels | 32 |
 | `block` | icons in a block | 5 |
 | `lines` | the most lines that a row may take | 2 |
 
 Each series gets its own unit. It's the smallest of 1, 2 or 5 times a power of ten that lets the longest row fit, but never finer than the last decimal place in the series, so whole numbers get a unit of at least 1. For a smaller unit, allow more `lines`, a smaller `size` or more `width`.
+
+## Splitting rows into parts
+
+    series: New homes
+      counts: homes
+      outline: 50,0 100,46 88,46 88,96 12,96 12,46 0,46
+      part: #1f6f8b Social
+      part: Shared
+      part: Market
+
+      Leeds = 630 + 25 + 1,685
+      York = 0 + 400 + 30
+
+A series may have two or more `part:` lines above its rows, and then it can't have a `color:`. Each gives a name, after a color if it starts with `#`. A part with no color takes the first of the palette's five that no part of its series names or has taken, and is refused if none is left. A part's color can't be too pale, and no two parts of a series may have the same name or color, so `#c33` and `#CC3333` clash. **Colors that are merely alike pass,** so check by eye that a reader can tell them apart.
+
+Each row has one number for each part, in order, joined by `+`. Its value is their exact sum, which can have at most 18 digits before its point. The row gets the unit, icons and last cut that its total would get alone. The parts color those icons in order, and an icon where they meet is divided by area, in the direction of `fill`. Small text under the icons gives the parts that aren't 0, and the key names every color. examples/parts.chart has more.
 
 ## What's proved, and what's tested
 
@@ -53,17 +70,19 @@ The proofs cover every run that finishes. They don't rule out a crash, such as r
 Proved, for numbers other than an icon's coordinates (src/amounts.stet):
 - A number is accepted just when it's well formed, and is read as its digits say. It's written with digits that say the same amount, commas between the thousands, and no spare zeros at the end.
 
-Proved, for the layout of any series (src/units.stet, src/grid.stet and src/panels.stet):
+Proved, for the layout of any series (src/units.stet, src/grid.stet, src/parts.stet and src/panels.stet):
 - The unit is round, and lets every row fit. It's the smallest that does, from the last decimal place that the series uses, or from 1 if its values are whole.
 - A row has its value divided by the unit, rounded down, in whole icons. One more stands for exactly what's left over, if anything is.
 - Icons come in blocks of the size that was asked for, and a line holds as many blocks as fit.
 - Every icon is within the width and the lines that the series has, and no two in a row touch.
+- In a split row, each part's shares of the icons add up to exactly its number, and a part of 0 has none. The parts come in order, and together they make up all that each icon stands for. That a row's numbers add up to its value is checked as it's read.
+- Splitting rows changes neither their unit, nor any icon's place in its row, nor how much it stands for.
 
 Proved, for the page of any chart (src/page.stet and src/canvas.stet):
-- Each of those icons is drawn once, in order, at its place in its row, and with the number of its own series' icon. The only others are in the keys.
+- Each of those icons is drawn once, in order, at its place in its row, with its parts' shares, and with the number of its own series' icon. The only others are in the keys.
 - No icon, text or dividing line leaves the page or covers another, and each row is below the one before. This is about their boxes. That the ink and the letters stay in those boxes is only tested, and the width of text is an estimate. That a key's number fits on the page is checked on every run.
-- A key has a whole icon, and half of one if the series has a partial icon and the unit can be halved. Each is given words with the amount that it stands for, and each row is given its label and its value.
-- A chart that's been read is refused only if a single block is too wide for the room beside the labels.
+- A key has a whole icon, and half of one if the series has a partial or divided icon and the unit can be halved. Each is given words with the amount that it stands for. A whole icon for each part follows, with its name. Each row is given its label and its value.
+- A chart that's been read is refused only if a single block, or the estimated width of a part's number other than 0, is too wide for the room beside the labels.
 
 Proved, for the command (src/main.stet):
 - The call that saves or prints the picture is made only after the whole chart has been drawn and `-o` has passed its checks for the chart file and for a file that isn't an SVG. Those checks themselves are only tested. A mistake that's found in the chart, or a failure to save, never exits with 0.
@@ -72,9 +91,9 @@ The page's proofs stop at the canvas, which keeps a proof-only record of what it
 
 Only tested:
 - Measuring the ink, and finding the cut for a partial icon's share. These use floating point, and are compared with a separate scan of random drawings that have holes, overlaps and crossings.
-- Reading the chart file, including where its lines end, picking out each number, and reporting its mistakes by line.
+- Reading the chart file, including where its lines end, picking out each number, giving each part its color, and reporting its mistakes by line.
 - Scaling an icon to its size, and refusing a hole that lies outside its outline.
-- Measuring and wrapping text, including that no row's value or key's number is broken across lines, and that the SVG names the font that was measured. So are the width of the labels' column, and the title, headings, note and the key's nouns.
-- Writing the SVG, including that each series' number leads to its own drawing, at one size and in its color, and each partial icon to its own cut. test/picture.py reads the SVG of random charts with several series, long text and narrow pages. It checks the icons, the counts, the blocks, the ink, the text and the key, and that nothing is covered or off the page.
+- Measuring and wrapping text, including that no row's value, part's number or key's number is broken across lines, and that the SVG names the font that was measured. So are the width of the labels' column, and the title, headings, note, the key's nouns and what the text of a row's parts says.
+- Writing the SVG, including that each series' number leads to its own drawing, at one size and in its color, and each partial icon to its own cut. So is turning the parts' shares into colors and cuts. test/picture.py reads the SVG of random charts with several series, long text and narrow pages, and then of the same charts split into parts. It checks the icons, the counts, the blocks, the ink of each color, the text and the key, that splitting moves no last cut, and that nothing is covered or off the page.
 - That different pictures share no id. The hash has 48 bits, so two could by chance, once in 280 trillion pairs.
 - That `-o` replaces its file completely or not at all, under simulated crashes and disk failures.
