@@ -1,5 +1,8 @@
 # Notes
 
+## Open question
+- What should happen when a series' longest row doesn't fit at the unit that it takes, as when 2,340 homes take the 50 that 1,400 chose? The ticket doesn't say, and drawing it would break rule 3. For now the chart is refused, at the `unit:` line. The other way is to raise the unit of both, but then naming a series would change how it looks.
+
 ## Rules that must always hold
 1. A row has as many whole icons as its value divided by the unit, rounded down, and a partial icon just when something is left over.
 2. A partial icon shows its fraction by area. Holes aren't ink, and ink where outlines overlap counts once.
@@ -9,13 +12,16 @@
 6. A mistake in the chart file is reported, and never drawn as a wrong chart.
 7. `-o` never replaces a chart file.
 8. A picture looks the same beside other pictures as it does alone, unless an identical one above it is hidden. The same chart always gives the same bytes.
-9. Every chart that's still accepted looks exactly as it did, and so does any series without parts.
+9. Every chart that's still accepted looks exactly as it did, and so does any series without parts or a `unit:` line.
 10. Each part's ink in a row, counted in whole icons, is its number divided by the unit.
 11. Splitting rows into parts never changes their unit, their count of icons or their last cut.
+12. A series with a `unit:` line has the same unit as the one that it names, and both keys say so.
 
 ## Other rules
 - "Fit" means within the page's width, and on no more than the series' `lines`.
-- Each series has its own unit and key, so rows of different series can't be compared by their length.
+- Each series has its own key, and its own unit unless it takes another's. Rows of different series can be compared by their count of icons only if they share a unit.
+- A series that's named by another chooses its unit from its own rows alone.
+- `same as` is in small letters, with any spacing. A series with no heading can't be named. Series may share a heading that no `unit:` line names.
 - Negative values are refused.
 - There's no limit on the number of icons.
 - A number has at most 18 digits on each side of its point. A comma is accepted only between thousands, so `1,5` is refused and `1,500` is fifteen hundred.
@@ -32,7 +38,7 @@
 - A line ends at any of Unicode's line breaks, such as a lone CR or a word processor's soft return.
 - A setting that's unknown, or given twice, is refused, though `outline`, `hole` and `part` may repeat. A line that starts with a setting's name and a colon is never a row.
 - Rows may come before or after all of a series' outlines. A `hole:` or any other setting but `part:` may still follow the rows.
-- Two parts have the same name if they have the same words, however they're spaced. Capitals count, so `Social` and `social` differ.
+- Two parts' names, or two headings, are the same if they have the same words, however they're spaced. Capitals count, so `Social` and `social` differ.
 - A `color:` above a series' parts is reported at the first `part:`. If the palette runs out, the first part that's left without a color is named.
 - A `+` joins numbers only after a row's last `=`, so `65+ = 3` is a row in any series.
 - A row's text of parts may wrap at any space, even between a name and its number. A number that's too wide for the icons' room is refused, unless it's a 0, which isn't written.
