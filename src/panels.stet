@@ -13,12 +13,17 @@ pub data Figure { place: Place, amount: Amount, pieces: List<Piece> }
 // `rows` has the figures for each of the series' rows.
 pub data Panel { grid: Grid, unit: Unit, rows: List<List<Figure>>, part_count: Size }
 
+// A unit that a series takes from another, and the line of the chart file that asks for it.
+pub data Taken { unit: Unit, line: Int }
+
 // Lays out a series whose icons have `width` pixels of the page.
-pub fn arrange(series: Series, width: Int) -> Panel {
+pub fn arrange(series: Series, width: Int, taken: Taken? = none) -> Panel {
   require width <= 10_000
-  claim fails == (width < pattern_of(series).width_of(1))
+  claim fails
+    == (width < pattern_of(series).width_of(1)
+      or (taken is some(other) and overflows(series, width, other.unit)))
   claim if succeeds {
-    units.is_round(result.unit)
+    (if taken is some(other) { result.unit == other.unit } else { units.is_round(result.unit) })
       and result.rows.size == series.rows.size
       and result.part_count == series.parts.size
   }
@@ -39,11 +44,11 @@ pub fn arrange(series: Series, width: Int) -> Panel {
       and result.grid.pattern.block == series.style.block
   }
 
-  // The unit is no finer than the values. With any smaller one that isn't either, some row would
-  // need more icons than its lines hold.
+  // A series' own unit is no finer than its values. With any smaller one that isn't either, some
+  // row would need more icons than its lines hold.
   spec finest = units.last_place(series.rows.map(row => row.value))
-  claim if succeeds { result.unit >= finest }
-  claim if succeeds {
+  claim if succeeds and taken is none { result.unit >= finest }
+  claim if succeeds and taken is none {
     every smaller: Int {
       if units.is_round(smaller) and finest <= smaller < result.unit {
         any row in series.rows {
@@ -75,15 +80,10 @@ pub fn arrange(series: Series, width: Int) -> Panel {
     }
   }
 
-  pattern = pattern_of(series)
-  grid = Grid.within(width, pattern) else fail Mistake {
-    line: series.line,
-    message: "a block of these icons is {pattern.block_width()} pixels wide, and doesn't fit: "
-      + "lower `size` or `block`, or raise `width`",
-  }
+  grid = grid_of(series, width)
+  if taken is some(other) { check_rows_fit(series, grid, other) }
 
-  capacity = series.style.lines * grid.icons_per_line()
-  unit = units.choose(series.rows.map(row => row.value), capacity)
+  unit = taken?.unit else own_unit(series, grid)
   Panel {
     grid,
     unit,
@@ -92,12 +92,53 @@ pub fn arrange(series: Series, width: Int) -> Panel {
   }
 }
 
+fn grid_of(series: Series, width: Int) -> Grid {
+  require width <= 10_000
+
+  pattern = pattern_of(series)
+  Grid.within(width, pattern) else fail Mistake {
+    line: series.line,
+    message: "a block of these icons is {pattern.block_width()} pixels wide, and doesn't fit: "
+      + "lower `size` or `block`, or raise `width`",
+  }
+}
+
+// The most icons that a row may have.
+fn capacity_of(series: Series, grid: Grid) -> Int { series.style.lines * grid.icons_per_line() }
+
+fn own_unit(series: Series, grid: Grid) -> Unit {
+  units.choose(series.rows.map(row => row.value), capacity_of(series, grid))
+}
+
+// A taken unit was chosen for other rows, so it may be too small for these.
+fn check_rows_fit(series: Series, grid: Grid, taken: Taken) {
+  largest = series.rows.map(row => row.value).max() else 0
+  if not units.fits(largest, taken.unit, capacity_of(series, grid)) {
+    fail Mistake {
+      line: taken.line,
+      message: "at {amounts.format(taken.unit)} to an icon, {amounts.format(largest)} "
+        + "doesn't fit on {series.style.lines.with_noun("line", "lines")}: "
+        + "raise `lines`, or let the other series take this one's unit",
+    }
+  }
+}
+
+// At this unit, some row needs more icons than its lines hold.
+pub spec fn overflows(series: Series, width: Int, unit: Int) -> Bool {
+  width <= 10_000
+    and Grid.within(width, pattern_of(series)) is some(grid)
+    and any row in series.rows {
+      row.value > unit * (series.style.lines * grid.icons_per_line())
+    }
+}
+
 // Splitting a series' rows changes neither its unit, nor any icon's place or amount.
-pub proof fn parts_change_only_colors(split: Series, plain: Series, width: Int) {
+pub proof fn parts_change_only_colors(split: Series, plain: Series, width: Int, taken: Taken?) {
   require width <= 10_000
   require pattern_of(split) == pattern_of(plain) and split.style.lines == plain.style.lines
   require split.rows.map(row => row.value) == plain.rows.map(row => row.value)
-  claim if arrange(plain, width) returns before and arrange(split, width) returns after {
+  claim if arrange(plain, width, taken) returns before
+      and arrange(split, width, taken) returns after {
     after.unit == before.unit
       and after.rows.size == before.rows.size
       and every at, row in before.rows { are_alike(after.rows[at], row) }

@@ -24,6 +24,34 @@ test "a narrower page or fewer lines make the unit larger" {
 
 expect arrange(squares("a = 1"), 179) fails Mistake { line: 1, .. }
 
+// Two lines of ten icons, at a unit that line 7 asks for.
+fn at_unit(unit: Str, rows: Str) -> Panel {
+  arrange(squares(rows), 380, Taken { unit: amounts.parse(unit), line: 7 })
+}
+
+test "a taken unit may be larger than the series' own, or finer than its numbers" {
+  expect at_unit("100", "a = 230").rows[0].map(figure => amounts.format(figure.amount))
+    == ["100", "100", "30"]
+  expect at_unit("0.1", "a = 2\nb = 0").rows.map(row => row.size) == [20, 0]
+}
+
+test "a taken unit is refused if any row would need a line too many" {
+  expect at_unit("100", "a = 1\nb = 2000").rows[1].size == 20
+  expect at_unit("100", "a = 1\nb = 2000.001\nc = 1") fails Mistake {
+    line: 7,
+    message: "at 100 to an icon, 2,000.001 doesn't fit on 2 lines: "
+      + "raise `lines`, or let the other series take this one's unit",
+  }
+
+  expect at_unit("100", "lines: 3\nb = 2000.001").rows[0].size == 21
+}
+
+test "the smallest and largest numbers can meet" {
+  (smallest, largest) = ("0.000000000000000001", "999,999,999,999,999,999")
+  expect at_unit(smallest, "a = {largest}") fails Mistake { line: 7, .. }
+  expect at_unit(largest, "a = {smallest}").rows[0].map(figure => figure.amount) == [1]
+}
+
 // Each of the first row's icons, as "part:amount" for each of its pieces.
 fn pieces_in(rows: Str) -> List<Text> {
   arrange(squares("part: a\npart: b\npart: c\nlines: 1\n{rows}"), 180).rows[0].map(figure => {
