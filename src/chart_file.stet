@@ -1,13 +1,25 @@
 // Reads a chart file. Each line is a setting, as in "size: 32", or a row, as in "Leeds = 1,200".
 import unicode
 import ./amounts { Amount }
-import ./charts { Chart, Color, Mistake, Part, Row, Series, Style }
+import ./charts { Chart, Color, Mistake, Part, Row, SameAs, Series, Style }
 import ./grid { Measure }
 import ./icons { Fill, Icon }
 import ./shapes { Point, Ring, Shape }
 
 type ChartSetting = title | note | width
-type SeriesSetting = outline | hole | fill | counts | singular | color | part | size | block | lines
+
+type SeriesSetting =
+  | outline
+  | hole
+  | fill
+  | counts
+  | singular
+  | color
+  | part
+  | size
+  | block
+  | lines
+  | unit
 
 fn is_setting(name: Str) -> Bool {
   name == "series"
@@ -35,6 +47,7 @@ pub fn parse(source: [u8]) -> Chart {
     fail Mistake { line: max(lines.size, 1), message: "the file ends with no `series:` line" }
   }
 
+  reader.link_units()
   reader.chart
 }
 
@@ -53,7 +66,14 @@ fn decode(source: [u8]) -> Text {
 }
 
 // `given` has the settings of the chart or series that's being read, so that none is set twice.
-type Reader { chart: Chart = Chart {}, draft: Draft? = none, given: Set<Text> = Set() }
+type Reader {
+  chart: Chart = Chart {},
+  draft: Draft? = none,
+  given: Set<Text> = Set(),
+  unit_lines: Map<Size, UnitLine> = Map(),  // by the position of their series
+}
+
+data UnitLine { line: Int, heading: Text }
 
 // The text after a setting's colon or a row's equals sign.
 data Value { text: Str, line: Int }
@@ -135,8 +155,38 @@ fn Reader.start_series(edit self, name: Value) {
 }
 
 fn Reader.finish_series(edit self) {
-  if @draft.take() is some(draft) { @chart.series.push(draft.finish()) }
+  draft = @draft.take() else return
+  if draft.unit_line is some(unit_line) { @unit_lines[@chart.series.size] = unit_line }
+  @chart.series.push(draft.finish())
 }
+
+// This comes last, since a `unit:` line may name a series below it.
+fn Reader.link_units(edit self) {
+  var by_heading = Map<Text, List<Size>>()
+  for at, series in @chart.series { by_heading.get_or_insert(name_key(series.name), []).push(at) }
+
+  for at, unit_line in @unit_lines {
+    UnitLine { line, heading } = unit_line
+    matches = by_heading.get(name_key(heading))
+      else fail Mistake { line, message: "no series has the heading `{heading}`" }
+
+    [named] = matches
+      else fail Mistake { line, message: "more than one series has the heading `{heading}`" }
+
+    if named == at {
+      fail Mistake { line, message: "a series can't take its own unit" }
+    }
+
+    if @unit_lines.has(named) {
+      fail Mistake { line, message: "`{heading}` has a `unit:` too: name a series that has none" }
+    }
+
+    @chart.series[at].same_as = SameAs { line, series: named }
+  }
+}
+
+// Two parts' names, or two headings, match if they have the same words, however they're spaced.
+fn name_key(name: Str) -> Text { unicode.nfc(unicode.words(name).join(" ")) }
 
 // A series that's still being read. `shape_lines` has the line of each shape's outline.
 type Draft {
@@ -148,6 +198,7 @@ type Draft {
   shapes: List<Shape> = [],
   shape_lines: List<Int> = [],
   parts: PartDrafts = PartDrafts {},
+  unit_line: UnitLine? = none,
   rows: List<Row> = [],
   has_row_below_outline: Bool = false,
 }
@@ -179,6 +230,7 @@ fn Draft.set(edit self, setting: SeriesSetting, value: Value) {
     :size => @size = value.measure()
     :block => @style.block = value.measure()
     :lines => @style.lines = value.measure()
+    :unit => @unit_line = value.unit_line()
   }
 }
 
@@ -216,8 +268,7 @@ data PartDraft { line: Int, name: Text, color: Color? }
 
 fn PartDrafts.add(edit self, value: Value) {
   part = value.part()
-  name = unicode.nfc(unicode.words(part.name).join(" "))
-  if not @names.add(name) {
+  if not @names.add(name_key(part.name)) {
     fail value.mistake("another part of this series has this name")
   }
 
@@ -304,6 +355,15 @@ fn Value.part(self) -> PartDraft {
 
   if part.name.is_empty() { fail @mistake("this part has no name") }
   part
+}
+
+fn Value.unit_line(self) -> UnitLine {
+  words = unicode.words(@text)
+  if words is not ["same", "as", _, ..] {
+    fail @mistake("expected `same as` and another series' heading")
+  }
+
+  UnitLine { line: @line, heading: words[2..].join(" ") }
 }
 
 // Reads corners as SVG's `points` has them, with commas or spaces between the numbers.

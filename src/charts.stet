@@ -16,7 +16,7 @@ Chart is Json
 
 // A 48-bit hash of all that the chart says. Line numbers are left out, so comments don't change it.
 pub fn Chart.fingerprint(self) -> Int {
-  content = Chart { ..self, series: @series.map(series => Series { ..series, line: 0 }) }
+  content = Chart { ..self, series: @series.map(series => series.without_line_numbers()) }
   hash = sha256.sha256(json.encode(content)).be64(0) else panic("a digest has 32 bytes")
   Int(hash >> 16)
 }
@@ -29,7 +29,15 @@ pub data Series {
   style: Style,
   rows: List<Row>,
   parts: List<Part> = [],
+  same_as: SameAs? = none,
 } where every row in rows { row.parts.size == parts.size }
+
+fn Series.without_line_numbers(self) -> Series {
+  Series { ..self, line: 0, same_as: @same_as.map(link => SameAs { ..link, line: 0 }) }
+}
+
+// A series' `unit:` line, and the position in the chart of the series whose unit it takes.
+pub data SameAs { line: Int, series: Size }
 
 // One of the things that a series' rows are split into.
 pub data Part { name: Text, color: Color }
@@ -46,7 +54,7 @@ pub data Style {
 pub data Row { label: Text, value: Amount, parts: List<Amount> = [] }
   where parts.is_empty() or parts.sum() == value
 
-// Empty parts are left out of a fingerprint, so that a chart without any keeps its ids.
+// Defaults are left out of a fingerprint, so that a chart with no parts or `unit:` keeps its ids.
 Series is Json { omits_defaults = true }
 Row is Json { omits_defaults = true }
 

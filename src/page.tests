@@ -76,6 +76,8 @@ test "pictures that differ in any one thing share no id, and link only to their 
     ("11 + 12", "12 + 11"),
     ("#200 b", "#201 b"),
     ("#200 b", "#200 B"),
+    ("Bath", "unit: same as Homes\nBath"),
+    ("Bath", "unit: same as Wedges\nBath"),
   ]
 
   var seen = Set<Text>()
@@ -93,6 +95,11 @@ test "pictures that differ in any one thing share no id, and link only to their 
 
 test "a chart gives the same bytes, however its file is laid out" {
   expect picture("// Homes\n\n{houses}  Leeds=2,340\r\n") == picture("{houses}Leeds = 2340")
+}
+
+test "the place and spacing of a `unit:` line don't change the bytes" {
+  expect picture("{wedges}unit: same as Homes\nYork = 3\n{houses}Leeds = 30")
+    == picture("// Two\n{wedges}York = 3\nunit:same  as  Homes\n{houses}Leeds = 30")
 }
 
 test "a value that comes out even has no partial icon" {
