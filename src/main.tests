@@ -163,3 +163,53 @@ test "a mistake in a series' parts is reported" with scenarios {
     }
   })
 }
+
+const house = "outline: 50,0 100,46 88,46 88,96 12,96 12,46 0,46\n"
+
+test "a chart whose series share a unit is saved" with scenarios {
+  (shared, unit) = each(
+    (
+      "series: 2015\ncounts: homes\nunit: same as 2025\n{house}Leeds = 1,400\n"
+        + "series: 2025\ncounts: homes\n{house}Leeds = 2,340\n",
+      "100 homes",
+    ),
+    (
+      "series: Red wine\noutline: 50,0 100,100 0,100\nJura = 1.5\n"
+        + "series: White wine\nfill: up\noutline: 50,0 100,100 0,100\npart: Dry\npart: Sweet\n"
+        + "Jura = 0.75 + 1.25\nunit: same as Red   wine\n",
+      "0.1",
+    ),
+  )
+  with_tool(() => {
+    expect run_command("-o shared.svg", input: shared) == CommandResult {}
+    expect read_file("shared.svg") is some(saved) and saved.count(">= {unit}<") == 2
+  })
+}
+
+test "a mistake in a series' unit is reported" with scenarios {
+  (more, fewer) = ("{house}Leeds = 2,340\n", "{house}Leeds = 1,400\n")
+  mistakes: List<(Text, Int)> = [
+    ("series: 2025\n{more}series: 2015\nunit: 100\n{fewer}", 5),
+    ("series: New homes\n{more}series: Old homes\nunit: same as new homes\n{fewer}", 5),
+    (
+      "series: Homes\n{more}series: Flats\nunit: same as Homes\n{fewer}"
+        + "series: Homes\n{house}Leeds = 2,100\n",
+      5,
+    ),
+    (
+      "series: 2025\n{more}series: 2020\nunit: same as 2025\n{house}Leeds = 1,900\n"
+        + "series: 2015\nunit: same as 2020\n{fewer}",
+      9,
+    ),
+    ("series: 2025\nunit: same as 2025\n{more}", 2),
+    ("series: 2025\n{more}unit = 3\n", 4),
+    ("series: 2015\n{fewer}series: 2025\nunit: same as 2015\n{more}", 5),
+  ]
+
+  with_tool(() => {
+    for (input, line) in mistakes {
+      run = run_command("", input: input)
+      expect run.exit_code == 1 and run.stdout == "" and run.stderr.contains("line {line}:")
+    }
+  })
+}

@@ -2,9 +2,9 @@
 import ./amounts { Amount }
 import ./canvas { Canvas, DrawnIcon }
 import ./charts { Chart, Color, Mistake, Part, Row, Series, Style }
-import ./grid { Place }
+import ./grid { Grid, Place }
 import ./lettering { Font }
-import ./panels { Figure, Panel }
+import ./panels { Figure, Panel, Taken }
 import ./parts { Piece }
 import ./svg { Stamp }
 import ./units { Unit }
@@ -28,14 +28,32 @@ pub fn draw(chart: Chart) -> Text {
 }
 
 fn lay_out(chart: Chart) -> Page {
+  require every series in chart.series {
+    if series.same_as is some(link) {
+      link.series < chart.series.size and chart.series[link.series].same_as is none
+    }
+  }
+
   spec room = chart.width - 2 * margin - label_width(chart) - label_gap
-  claim fails == any series in chart.series { not fits(series, room) }
+  claim fails
+    == any series in chart.series { not fits(series, room, taken_by(series, chart, room)) }
   claim if succeeds { result.canvas.width == chart.width }
 
   // Each series is arranged in all the room beside the labels.
   claim if succeeds {
     result.panels.size == chart.series.size and every at, series in chart.series {
-      panels.arrange(series, room) returns panel and identical(panel, result.panels[at])
+      panels.arrange(series, room, taken_by(series, chart, room)) returns panel
+        and identical(panel, result.panels[at])
+    }
+  }
+
+  // Every unit is round, and a series has the same one as the series that it names.
+  claim if succeeds {
+    every at, series in chart.series {
+      units.is_round(result.panels[at].unit)
+        and if series.same_as is some(link) {
+          result.panels[at].unit == result.panels[link.series].unit
+        }
     }
   }
 
@@ -49,18 +67,20 @@ fn lay_out(chart: Chart) -> Page {
     y: margin,
   }
 
+  taken = taken_units(chart, page.right - page.icons_left())
   picture = chart.fingerprint()
   page.add_paragraph(chart.title, :title)
   for index, series in chart.series {
     invariant page.panels.size == index and page.canvas.icons == icons_of_page(page.panels)
     invariant every at in 0..index {
-      panels.arrange(chart.series[at], room) returns panel and identical(panel, page.panels[at])
+      panels.arrange(chart.series[at], room, taken[at]) returns panel
+        and identical(panel, page.panels[at])
     }
 
-    invariant every at in 0..index { fits(chart.series[at], room) }
+    invariant every at in 0..index { fits(chart.series[at], room, taken[at]) }
 
     page.start_section()
-    page.add_series(series, picture, number: index + 1)
+    page.add_series(series, taken[index], picture, number: index + 1)
   }
 
   if not chart.note.is_empty() {
@@ -71,9 +91,40 @@ fn lay_out(chart: Chart) -> Page {
   page
 }
 
-// The room beside the labels holds a block of the series' icons, and each number that's under them.
-spec fn fits(series: Series, room: Int) -> Bool {
-  panels.pattern_of(series).width_of(1) <= room and part_numbers_fit(series, room)
+// The unit that each series takes from another, if it does. Each is chosen just once, however many
+// series name it.
+fn taken_units(chart: Chart, room: Int) -> List<Taken?> {
+  var chosen = Map<Size, Unit>(), taken = List<Taken?>()
+  for series in chart.series {
+    link = series.same_as else {
+      taken.push(none)
+      continue
+    }
+
+    named = chart.series[link.series]
+    unit = chosen.get_or_insert_by(
+      link.series,
+      () => panels.own_unit(named, panels.grid_of(named, room)),
+    )
+    taken.push(Taken { unit, line: link.line })
+  }
+
+  taken
+}
+
+spec fn taken_by(series: Series, chart: Chart, room: Int) -> Taken? {
+  link = try series.same_as
+  named = try chart.series.get(link.series)
+  grid = try Grid.within(room, panels.pattern_of(named))
+  Taken { unit: panels.own_unit(named, grid), line: link.line }
+}
+
+// The room beside the labels holds a block of the series' icons, each number that's under them,
+// and its rows at any unit that it takes.
+spec fn fits(series: Series, room: Int, taken: Taken?) -> Bool {
+  panels.pattern_of(series).width_of(1) <= room
+    and part_numbers_fit(series, room)
+    and not (taken is some(other) and panels.overflows(series, room, other.unit))
 }
 
 spec fn part_numbers_fit(series: Series, room: Int) -> Bool {
@@ -162,17 +213,17 @@ fn Page.add_paragraph(edit self, text: Str, font: Font) {
   @y += paragraph.height()
 }
 
-fn Page.add_series(edit self, series: Series, picture: Int, number: Int) {
+fn Page.add_series(edit self, series: Series, taken: Taken?, picture: Int, number: Int) {
   spec room = old (@right - @icons_left())
-  claim fails == not fits(series, room)
+  claim fails == not fits(series, room, taken)
   claim @label_width == old @label_width and @right == old @right
   claim if succeeds {
-    panels.arrange(series, room) returns arranged
+    panels.arrange(series, room, taken) returns arranged
       and identical(@panels, old @panels + [arranged])
       and @canvas.icons == old @canvas.icons + icons_of_series(arranged, number)
   }
 
-  panel = panels.arrange(series, @right - @icons_left())
+  panel = panels.arrange(series, @right - @icons_left(), taken)
   check_part_numbers(series, @right - @icons_left())
   color = if series.parts.is_empty() { series.style.color } else { unit_color }
   stamp = Stamp { picture, number, icon: series.icon, color, parts: series.parts }
@@ -348,7 +399,7 @@ fn Page.add_key(edit self, panel: Panel, style: Style, stamp: Stamp) {
 
 // The room for a key's words. Their number is never broken, so it may run into the margin. That's
 // always enough, since the labels' column holds a value that's at most one digit and a point or a
-// comma shorter.
+// comma shorter. That goes for a taken unit too, as all series share the column.
 fn Page.key_room(self, left: Int, entry: KeyEntry) -> Int {
   claim left + result <= @canvas.width
 

@@ -381,6 +381,103 @@ test "the half of a divided icon stays in one piece, on the narrowest page that 
   expect key_text(drawn).any(line => line.words().has(amounts.format(total / 2)))
 }
 
+const years = """
+  series: 2015
+  counts: homes
+  unit: same as 2025
+  outline: 50,0 100,46 88,46 88,96 12,96 12,46 0,46
+  Leeds = 1,400
+  series: 2025
+  counts: homes
+  outline: 50,0 100,46 88,46 88,96 12,96 12,46 0,46
+  Leeds = 2,340
+  """
+
+// What's drawn for each series.
+fn sections_of(text: Str) -> List<Text> {
+  picture(text).split_text("<defs>").list()[1..].map(section => "{section}")
+}
+
+test "a series takes the unit of one below it, and its key has a half only if it needs one" {
+  [earlier, later] = sections_of(years) else panic("there are two series")
+  expect key_text(earlier) == ["= 100 homes"]
+  expect paint_in(earlier, "width") == List.filled(14 + 1, "#c8452d")  // The last is in the key.
+  expect key_text(later) == ["= 100 homes", "= 50 homes"]
+  expect paint_in(later, "width")[..23].all(icon => icon == "#1f6f8b")
+  expect paint_in(later, "width")[23..]
+    == ["#1f6f8b to {house_cut(0.4)}, #e3e1dc", "#1f6f8b", "#1f6f8b to 16, #e3e1dc"]
+}
+
+test "a series takes the unit of one above it, and keeps its own parts, fill and key" {
+  [red, white] = sections_of("""
+    series: Red wine
+    outline: 50,0 100,100 0,100
+    Jura = 1.5
+    series: White wine
+    fill: up
+    outline: 50,0 100,100 0,100
+    part: Dry
+    part: Sweet
+    Jura = 0.75 + 1.25
+    unit: same as Red   wine
+    """)
+    else panic("there are two series")
+  expect key_text(red) == ["= 0.1"] and paint_in(red, "width").size == 15 + 1
+  expect key_text(white) == ["= 0.1", "= 0.05", "Dry", "Sweet"]
+
+  // The top half of a triangle's ink is 32 / √2 pixels high.
+  (dry, sweet, half) = ("#c8452d", "#1f6f8b", "9.372583")
+  icons = paint_in(white, "height")
+  expect icons[..7].all(icon => icon == dry) and icons[8..20].all(icon => icon == sweet)
+  expect icons[7] == "{dry} to {half}, {sweet}"
+  expect icons[20..] == ["#55524d", "#55524d to {half}, #e3e1dc", dry, sweet]
+}
+
+test "each series takes the unit that the one it names chose with its own icon and lines" {
+  (homes, wedge) = ("{houses}a = 2340\n", "{wedges}a = 2340\n")
+  like = "series:\noutline: 0,0 1,0 0,1\nb = 400\nunit: same as"
+  all = sections_of("{like} Wedges\n{homes}{like} Homes\n{wedge}{like} Wedges\n{like} Homes")
+  expect all.map(section => key_text(section)[0])
+    == ["= 500", "= 100", "= 100", "= 500", "= 500", "= 100"]
+}
+
+test "a series that's too long for the unit that it takes is refused" {
+  swapped = years.replace("unit: same as 2025\n", "") + "\nunit: same as 2015"
+  expect picture(swapped) fails Mistake { line: 9, .. }
+  expect sections_of("{swapped}\nlines: 4").map(section => key_text(section)[0])
+    == ["= 50 homes", "= 50 homes"]
+}
+
+test "a block that's too wide is reported in its own series, even if one above names it" {
+  expect picture("{years}\nblock: 100") fails Mistake { line: 6, .. }
+}
+
+test "a taken unit and its half stay in one piece, on the narrowest page that holds them" {
+  var value: Amount = each(10, 30, 90)
+  for _ in 0..each(0..35) { value *= 10 }
+
+  // The first series' own value is short, and its icon leaves its key the least room.
+  (short, size) = (min(value, amounts.one), 200)
+  rest = "size: {size}\nblock: 1\nlines: 1\noutline: 0,0 1,0 1,1\n"
+  [first, second] = sections_of("""
+    width: {2 * margin + Font.small.width(amounts.format(value)) + label_gap + size}
+    series:
+    unit: same as a
+    {rest}= {amounts.format(short)}
+    series: a
+    {rest}= {amounts.format(value)}
+    """)
+    else panic("there are two series")
+  unit = units.choose([value], 1)
+  numbers: List<Amount> = if short == unit { [unit] } else { [unit, unit / 2] }
+  expect numbers_in_key(first) == numbers.map(number => amounts.format(number))
+  expect numbers_in_key(second)[0] == amounts.format(unit)
+}
+
+fn numbers_in_key(drawn: Str) -> List<Text> {
+  key_text(drawn).join(" ").words().filter(word => word != "=").map(word => "{word}")
+}
+
 const town: Str = embed "../examples/town.chart"
 const made_of_parts: Str = embed "../examples/parts.chart"
 

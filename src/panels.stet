@@ -92,7 +92,7 @@ pub fn arrange(series: Series, width: Int, taken: Taken? = none) -> Panel {
   }
 }
 
-fn grid_of(series: Series, width: Int) -> Grid {
+pub fn grid_of(series: Series, width: Int) -> Grid {
   require width <= 10_000
 
   pattern = pattern_of(series)
@@ -106,7 +106,7 @@ fn grid_of(series: Series, width: Int) -> Grid {
 // The most icons that a row may have.
 fn capacity_of(series: Series, grid: Grid) -> Int { series.style.lines * grid.icons_per_line() }
 
-fn own_unit(series: Series, grid: Grid) -> Unit {
+pub fn own_unit(series: Series, grid: Grid) -> Unit {
   units.choose(series.rows.map(row => row.value), capacity_of(series, grid))
 }
 
