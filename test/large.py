@@ -39,3 +39,8 @@ parts = "".join(f"part: #{index:06x} {index}\n" for index in range(10_000))
 split = f"width: 10000\nseries:\nsize: 1\nlines: 400\n{SQUARE}{parts}"
 assert draw(split + "all = 100" + " + 100" * 9_999).count("<use") == 1_000_000 + 1 + 10_000
 assert draw(split + "one = 0.0001" + " + 0.0001" * 9_999).count("<use") == 10_000 + 3 + 10_000
+
+# 10,000 series take the unit of one with 20,000 rows, which takes too long if each works it out.
+takers = f"series:\nunit: same as all\n{SQUARE}row = 200\n" * 10_000
+shared = draw(f"{takers}series: all\n{SQUARE}most = 3,000\n" + "row = 0\n" * 20_000)
+assert shared.count(">= 100<") == 10_001 and shared.count("<use") == 10_000 * 3 + 31

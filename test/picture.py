@@ -25,7 +25,7 @@ ADVANCES = {
 
 # What the designer asks for. A drawing is a list of shapes, each an outline and then its holes.
 Chart = namedtuple("Chart", "width title note series")
-Series = namedtuple("Series", "name counts color block lines size fill drawing rows parts")
+Series = namedtuple("Series", "name counts color block lines size fill drawing rows parts same_as")
 Row = namedtuple("Row", "label value numbers")
 Part = namedtuple("Part", "name color")
 
@@ -66,12 +66,15 @@ def random_series(rng):
         drawing=[frame] + [[scribble(-20, 120, 6)] for _ in range(rng.randint(0, 3))],
         rows=[Row(random_words(rng), value, []) for value in values],
         parts=[],
+        same_as=None,
     )
 
 
 def random_chart(rng):
-    all_series = [random_series(rng) for _ in range(rng.randint(1, 3))]
+    return random_page(rng, [random_series(rng) for _ in range(rng.randint(1, 3))])
 
+
+def random_page(rng, all_series):
     # A narrow page has little more than its margins, a block, and the widest label or value.
     taken = 84 + max(series.block * (series.size * 9 // 8 + 1) for series in all_series)
     digits = max(len(f"{row.value:,f}") for series in all_series for row in series.rows)
@@ -97,12 +100,29 @@ def split_series(rng, series):
     return series._replace(color="#55524d", parts=parts, rows=list(map(split_row, series.rows)))
 
 
+def sharing_chart(rng):
+    """One or two series name another, above or below them, and have values near its longest row."""
+    named = random_series(rng)._replace(name="Wood 2025")
+    most = max(row.value for row in named.rows)
+    all_series = [named, random_series(rng)]
+    for _ in range(rng.randint(1, 2)):
+        series = random_series(rng)
+        place = Decimal(1).scaleb(rng.choice([-1, 0, most.adjusted()]))
+        values = [most * rng.randint(0, 100) / 100 // place * place for _ in series.rows]
+        rows = [row._replace(value=value) for row, value in zip(series.rows, values)]
+        all_series.append(series._replace(rows=rows, same_as=named.name))
+    rng.shuffle(all_series)
+    return random_page(rng, all_series)
+
+
 def chart_file(chart):
     lines = [f"width: {chart.width}", f"title: {chart.title}", f"note: {chart.note}"]
     for series in chart.series:
         lines.append(f"series: {series.name}")
         for setting in ("counts", "block", "lines", "size", "fill"):
             lines.append(f"{setting}: {getattr(series, setting)}")
+        if series.same_as:
+            lines.append(f"unit: same as {series.same_as}")
         parts = [f"part: {color} {name}" for name, color in series.parts]
         lines += parts or [f"color: {series.color}"]
         for shape in series.drawing:
@@ -288,9 +308,13 @@ def check_ink(icons, amounts, unit, fill):
                 check_cut(icon, layer.window, share, fill)
 
 
+def unit_in(key):
+    return Decimal(re.match(r"=([\d,.]+)", letters(key[0].texts)).group(1).replace(",", ""))
+
+
 def check_key(series, key):
     """Returns the number in each of the key's entries for the unit, of which that's the first."""
-    unit = Decimal(re.match(r"=([\d,.]+)", letters(key[0].texts)).group(1).replace(",", ""))
+    unit = unit_in(key)
     assert unit.normalize().as_tuple().digits in ((1,), (2,), (5,)), "the unit is round"
 
     # Some icon is partial or divided unless every number is so many whole icons.
@@ -431,14 +455,63 @@ def check_split(chart, unsplit):
     assert list(map(layout_of, check(chart))) == list(map(layout_of, unsplit)), "only colors change"
 
 
+def capacity_of(series, section, right):
+    """How many icons a row may have. Blocks are four times as far apart as their icons are."""
+    [left] = {icons[0].x for icons, _, _ in section.rows if icons}
+    gap = series.size // 8 + 1
+    block = series.block * (math.ceil(extent(section.key[0].icons[0].shapes)[0]) + gap) - gap
+    return (right - left + 4 * gap) // (block + 4 * gap) * series.block * series.lines
+
+
+def check_sharing(chart):
+    """Compares a chart with the one that has no `unit:` lines. Returns its sections, if it fits."""
+    alone = check(chart._replace(series=[series._replace(same_as=None) for series in chart.series]))
+    own = {series.name: unit_in(section.key) for series, section in zip(chart.series, alone)}
+    lines = [at + 1 for at, line in enumerate(chart_file(chart).split("\n")) if "unit:" in line]
+    takers = [(series, section) for series, section in zip(chart.series, alone) if series.same_as]
+    for (series, section), line in zip(takers, lines, strict=True):
+        needed = max(row.value for row in series.rows) / own[series.same_as]
+        if needed and needed > capacity_of(series, section, chart.width - MARGIN):
+            refused = draw(chart)
+            assert refused.returncode == 1 and not refused.stdout
+            assert re.match(f"figures: line {line}: .* doesn't fit on", refused.stderr.decode())
+            return None
+
+    sections = check(chart)
+    for series, section, before in zip(chart.series, sections, alone):
+        if series.same_as:
+            assert unit_in(section.key) == own[series.same_as], "it has the unit that it names"
+        else:
+            assert layout_of(section) == layout_of(before), "the other series don't change"
+    return sections
+
+
+def split_some(rng, chart):
+    mixed = [rng.choice([series] + 3 * [split_series(rng, series)]) for series in chart.series]
+    return chart._replace(series=mixed)
+
+
 for seed in range(150):
     rng = random.Random(seed)
     chart = random_chart(rng)
     try:
         sections = check(chart)
-        mixed = [rng.choice([series] + 3 * [split_series(rng, series)]) for series in chart.series]
-        chart = chart._replace(series=mixed)
+        chart = split_some(rng, chart)
         check_split(chart, sections)
     except Exception:
         print(chart_file(chart))
         raise
+
+drawn_count = 0
+for seed in range(40):
+    rng = random.Random(seed)
+    chart = sharing_chart(rng)
+    try:
+        if sections := check_sharing(chart):
+            drawn_count += 1
+            chart = split_some(rng, chart)
+            check_split(chart, sections)
+    except Exception:
+        print(chart_file(chart))
+        raise
+assert 10 <= drawn_count <= 30, "many are drawn, and many are refused"
