@@ -2,7 +2,7 @@
 import ./amounts { Amount }
 import ./canvas { Canvas, DrawnIcon }
 import ./charts { Chart, Color, Mistake, Part, Row, Series, Style }
-import ./grid { Grid, Place }
+import ./grid { Place }
 import ./lettering { Font }
 import ./panels { Figure, Panel, Taken }
 import ./parts { Piece }
@@ -78,6 +78,7 @@ fn lay_out(chart: Chart) -> Page {
     }
 
     invariant every at in 0..index { fits(chart.series[at], room, taken[at]) }
+    invariant every at in 0..index { has_unit(page.panels[at], chart.series[at], room, taken[at]) }
 
     page.start_section()
     page.add_series(series, taken[index], picture, number: index + 1)
@@ -94,8 +95,29 @@ fn lay_out(chart: Chart) -> Page {
 // The unit that each series takes from another, if it does. Each is chosen just once, however many
 // series name it.
 fn taken_units(chart: Chart, room: Int) -> List<Taken?> {
+  require room <= 10_000
+  claim if fails {
+    any series in chart.series { room < panels.pattern_of(series).width_of(1) }
+  }
+
+  claim if succeeds {
+    result.size == chart.series.size and every at, series in chart.series {
+      result[at] == taken_by(series, chart, room)
+        and (result[at] is none) == (series.same_as is none)
+    }
+  }
+
   var chosen = Map<Size, Unit>(), taken = List<Taken?>()
-  for series in chart.series {
+  for index, series in chart.series {
+    invariant every at, unit in chosen {
+      at < chart.series.size and panels.unit_chosen_by(chart.series[at], room) == unit
+    }
+
+    invariant taken.size == index and every at in 0..index {
+      taken[at] == taken_by(chart.series[at], chart, room)
+        and (taken[at] is none) == (chart.series[at].same_as is none)
+    }
+
     link = series.same_as else {
       taken.push(none)
       continue
@@ -115,8 +137,7 @@ fn taken_units(chart: Chart, room: Int) -> List<Taken?> {
 spec fn taken_by(series: Series, chart: Chart, room: Int) -> Taken? {
   link = try series.same_as
   named = try chart.series.get(link.series)
-  grid = try Grid.within(room, panels.pattern_of(named))
-  Taken { unit: panels.own_unit(named, grid), line: link.line }
+  Taken { unit: try panels.unit_chosen_by(named, room), line: link.line }
 }
 
 // The room beside the labels holds a block of the series' icons, each number that's under them,
@@ -125,6 +146,14 @@ spec fn fits(series: Series, room: Int, taken: Taken?) -> Bool {
   panels.pattern_of(series).width_of(1) <= room
     and part_numbers_fit(series, room)
     and not (taken is some(other) and panels.overflows(series, room, other.unit))
+}
+
+spec fn has_unit(panel: Panel, series: Series, room: Int, taken: Taken?) -> Bool {
+  if taken is some(other) {
+    panel.unit == other.unit
+  } else {
+    units.is_round(panel.unit) and panels.unit_chosen_by(series, room) == panel.unit
+  }
 }
 
 spec fn part_numbers_fit(series: Series, room: Int) -> Bool {
@@ -220,6 +249,7 @@ fn Page.add_series(edit self, series: Series, taken: Taken?, picture: Int, numbe
   claim if succeeds {
     panels.arrange(series, room, taken) returns arranged
       and identical(@panels, old @panels + [arranged])
+      and has_unit(arranged, series, room, taken)
       and @canvas.icons == old @canvas.icons + icons_of_series(arranged, number)
   }
 

@@ -47,7 +47,10 @@ pub fn arrange(series: Series, width: Int, taken: Taken? = none) -> Panel {
   // A series' own unit is no finer than its values. With any smaller one that isn't either, some
   // row would need more icons than its lines hold.
   spec finest = units.last_place(series.rows.map(row => row.value))
-  claim if succeeds and taken is none { result.unit >= finest }
+  claim if succeeds and taken is none {
+    result.unit >= finest and result.unit == unit_chosen_by(series, width)
+  }
+
   claim if succeeds and taken is none {
     every smaller: Int {
       if units.is_round(smaller) and finest <= smaller < result.unit {
@@ -108,6 +111,13 @@ fn capacity_of(series: Series, grid: Grid) -> Int { series.style.lines * grid.ic
 
 pub fn own_unit(series: Series, grid: Grid) -> Unit {
   units.choose(series.rows.map(row => row.value), capacity_of(series, grid))
+}
+
+// The unit that a series gets if it takes no other's. It has none if not even a block fits.
+// Only claims call this. As a `spec fn`, it would need a proof that choosing a unit can't panic.
+pub fn unit_chosen_by(series: Series, width: Int) -> Unit? {
+  if width > 10_000 { return none }
+  own_unit(series, try Grid.within(width, pattern_of(series)))
 }
 
 // A taken unit was chosen for other rows, so it may be too small for these.
