@@ -1,6 +1,6 @@
 # Rows of Little Figures
 
-`figures` draws a pictogram chart. You give it numbers, and an icon as polygon outlines. It chooses a round value for one icon, wraps each row into blocks that are easy to count, cuts the last icon so that the right share of its ink remains, and writes an SVG with a key. A row can be split into colored parts.
+`figures` draws a pictogram chart. You give it numbers, and an icon as polygon outlines. It chooses a round value for one icon, wraps each row into blocks that are easy to count, cuts the last icon so that the right share of its ink remains, and writes an SVG with a key. A row can be split into colored parts, and series can share a unit.
 
     stet build -o tmp/figures
     tmp/figures examples/town.chart -o tmp/town.svg
@@ -44,8 +44,30 @@ The last `=` ends a row's label, so `Women (n = 412) = 63` is a row. A label can
 | `size` | the icon's longer side in pixels | 32 |
 | `block` | icons in a block | 5 |
 | `lines` | the most lines that a row may take | 2 |
+| `unit` | `same as` and another series' heading, to take that one's unit, as described below | its own |
 
-Each series gets its own unit. It's the smallest of 1, 2 or 5 times a power of ten that lets the longest row fit, but never finer than the last decimal place in the series, so whole numbers get a unit of at least 1. For a smaller unit, allow more `lines`, a smaller `size` or more `width`.
+A series with no `unit:` line gets its own unit. It's the smallest of 1, 2 or 5 times a power of ten that lets the longest row fit, but never finer than the last decimal place in the series, so whole numbers get a unit of at least 1. For a smaller unit, allow more `lines`, a smaller `size` or more `width`.
+
+## Sharing a unit
+
+Left to themselves, these series would draw 1,400 homes as 28 houses, and 2,340 as only 24. With the `unit:` line, a house is 100 homes in both.
+
+    series: 2015
+      counts: homes
+      unit: same as 2025
+      outline: 50,0 100,46 88,46 88,96 12,96 12,46 0,46
+      Leeds = 1,400
+
+    series: 2025
+      counts: homes
+      outline: 50,0 100,46 88,46 88,96 12,96 12,46 0,46
+      Leeds = 2,340
+
+The series that's named may be above or below, and several may name it. Just one series may have that heading, and it can't have a `unit:` line of its own. Headings match if they have the same words, however they're spaced, and capitals count.
+
+A series that takes a unit keeps its own icon, colors, parts and key, which shows a half only if its own icons call for one. The unit may be finer than its last decimal place. examples/years.chart has more.
+
+**Name the series with the largest numbers,** since it chooses the unit from its own rows alone. If a row doesn't fit on its `lines` at the unit that it takes, the chart is refused at the `unit:` line. Allow more `lines`, or move `unit:` to the other series.
 
 ## Splitting rows into parts
 
@@ -71,7 +93,7 @@ Proved, for numbers other than an icon's coordinates (src/amounts.stet):
 - A number is accepted just when it's well formed, and is read as its digits say. It's written with digits that say the same amount, commas between the thousands, and no spare zeros at the end.
 
 Proved, for the layout of any series (src/units.stet, src/grid.stet, src/parts.stet and src/panels.stet):
-- The unit is round, and lets every row fit. It's the smallest that does, from the last decimal place that the series uses, or from 1 if its values are whole.
+- The unit lets every row fit. If it's the series' own, it's round, and is the smallest that does, from the last decimal place that the series uses, or from 1 if its values are whole.
 - A row has its value divided by the unit, rounded down, in whole icons. One more stands for exactly what's left over, if anything is.
 - Icons come in blocks of the size that was asked for, and a line holds as many blocks as fit.
 - Every icon is within the width and the lines that the series has, and no two in a row touch.
@@ -79,10 +101,11 @@ Proved, for the layout of any series (src/units.stet, src/grid.stet, src/parts.s
 - Splitting rows changes neither their unit, nor any icon's place in its row, nor how much it stands for.
 
 Proved, for the page of any chart (src/page.stet and src/canvas.stet):
+- A series that takes a unit has the same one as the series that it names, so that's round too. Finding that series by its heading is only tested. That it has no `unit:` of its own is checked on every run.
 - Each of those icons is drawn once, in order, at its place in its row, with its parts' shares, and with the number of its own series' icon. The only others are in the keys.
 - No icon, text or dividing line leaves the page or covers another, and each row is below the one before. This is about their boxes. That the ink and the letters stay in those boxes is only tested, and the width of text is an estimate. That a key's number fits on the page is checked on every run.
 - A key has a whole icon, and half of one if the series has a partial or divided icon and the unit can be halved. Each is given words with the amount that it stands for. A whole icon for each part follows, with its name. Each row is given its label and its value.
-- A chart that's been read is refused only if a single block, or the estimated width of a part's number other than 0, is too wide for the room beside the labels.
+- A chart that's been read is refused only if a single block, or the estimated width of a part's number other than 0, is too wide for the room beside the labels, or if a row doesn't fit at the unit that its series takes.
 
 Proved, for the command (src/main.stet):
 - The call that saves or prints the picture is made only after the whole chart has been drawn and `-o` has passed its checks for the chart file and for a file that isn't an SVG. Those checks themselves are only tested. A mistake that's found in the chart, or a failure to save, never exits with 0.
@@ -91,9 +114,9 @@ The page's proofs stop at the canvas, which keeps a proof-only record of what it
 
 Only tested:
 - Measuring the ink, and finding the cut for a partial icon's share. These use floating point, and are compared with a separate scan of random drawings that have holes, overlaps and crossings.
-- Reading the chart file, including where its lines end, picking out each number, giving each part its color, and reporting its mistakes by line.
+- Reading the chart file, including where its lines end, picking out each number, giving each part its color, matching a `unit:` line to a heading, and reporting its mistakes by line.
 - Scaling an icon to its size, and refusing a hole that lies outside its outline.
 - Measuring and wrapping text, including that no row's value, part's number or key's number is broken across lines, and that the SVG names the font that was measured. So are the width of the labels' column, and the title, headings, note, the key's nouns and what the text of a row's parts says.
-- Writing the SVG, including that each series' number leads to its own drawing, at one size and in its color, and each partial icon to its own cut. So is turning the parts' shares into colors and cuts. test/picture.py reads the SVG of random charts with several series, long text and narrow pages, and then of the same charts split into parts. It checks the icons, the counts, the blocks, the ink of each color, the text and the key, that splitting moves no last cut, and that nothing is covered or off the page.
+- Writing the SVG, including that each series' number leads to its own drawing, at one size and in its color, and each partial icon to its own cut. So is turning the parts' shares into colors and cuts. test/picture.py reads the SVG of random charts with several series, long text and narrow pages, and then of the same charts split into parts. It checks the icons, the counts, the blocks, the ink of each color, the text and the key, that splitting moves no last cut, and that nothing is covered or off the page. It does the same for series that share a unit, and checks that the other series' units and icons don't change.
 - That different pictures share no id. The hash has 48 bits, so two could by chance, once in 280 trillion pairs.
 - That `-o` replaces its file completely or not at all, under simulated crashes and disk failures.

@@ -480,9 +480,10 @@ fn numbers_in_key(drawn: Str) -> List<Text> {
 
 const town: Str = embed "../examples/town.chart"
 const made_of_parts: Str = embed "../examples/parts.chart"
+const two_years: Str = embed "../examples/years.chart"
 
 test "a damaged chart is drawn or refused, and never crashes" (position: u16, new_byte: u8?) {
-  chart = each(town, made_of_parts)
+  chart = each(town, made_of_parts, two_years)
   var damaged = copy chart.bytes
   index = Int(position) % damaged.size
   if new_byte is some(byte) { damaged[index] = byte } else { damaged.truncate(index) }
