@@ -92,8 +92,9 @@ The proofs cover every run that finishes. They don't rule out a crash, such as r
 Proved, for numbers other than an icon's coordinates (src/amounts.stet):
 - A number is accepted just when it's well formed, and is read as its digits say. It's written with digits that say the same amount, commas between the thousands, and no spare zeros at the end.
 
-Proved, for the layout of any series (src/units.stet, src/grid.stet, src/parts.stet and src/panels.stet):
-- The unit lets every row fit. If it's the series' own, it's round, and is the smallest that does, from the last decimal place that the series uses, or from 1 if its values are whole.
+Proved, for the layout of any series in the room beside the labels (src/units.stet, src/grid.stet, src/parts.stet and src/panels.stet). That room depends on the labels and values of every series in the chart, and measuring it is only tested.
+- The unit lets every row fit.
+- A series' own unit is the smallest round number that fits, but is never finer than the last decimal place of its rows' values. Whole values get at least 1. For a split row only the total counts, so `0.75 + 1.25` is whole.
 - A row has its value divided by the unit, rounded down, in whole icons. One more stands for exactly what's left over, if anything is.
 - Icons come in blocks of the size that was asked for, and a line holds as many blocks as fit.
 - Every icon is within the width and the lines that the series has, and no two in a row touch.
@@ -101,16 +102,18 @@ Proved, for the layout of any series (src/units.stet, src/grid.stet, src/parts.s
 - Splitting rows changes neither their unit, nor any icon's place in its row, nor how much it stands for.
 
 Proved, for the page of any chart (src/page.stet and src/canvas.stet):
-- A series that takes a unit has the same one as the series that it names, so that's round too. Finding that series by its heading is only tested. That it has no `unit:` of its own is checked on every run.
-- Each of those icons is drawn once, in order, at its place in its row, with its parts' shares, and with the number of its own series' icon. The only others are in the keys.
+- A series that takes a unit has the same round unit as the series that it names. Finding the named series by its heading is only tested. That the named series has no `unit:` line is checked on every run.
+- Each of a row's icons is drawn once, in order, at its place, with its parts' shares, and marked as its own series' icon. The only other icons are in the keys.
 - No icon, text or dividing line leaves the page or covers another, and each row is below the one before. This is about their boxes. That the ink and the letters stay in those boxes is only tested, and the width of text is an estimate. That a key's number fits on the page is checked on every run.
-- A key has a whole icon, and half of one if the series has a partial or divided icon and the unit can be halved. Each is given words with the amount that it stands for. A whole icon for each part follows, with its name. Each row is given its label and its value.
-- A chart that's been read is refused only if a single block, or the estimated width of a part's number other than 0, is too wide for the room beside the labels, or if a row doesn't fit at the unit that its series takes.
+- A key shows a whole icon and the unit. If the series has a partial or divided icon, it also shows half an icon and half the unit, unless that needs a 19th decimal place. A whole icon for each part follows, with its name.
+- Each row that's drawn is given its label and its value. A row of 0 has no icons, and that it's still listed is only tested.
+- Once a chart has been read, it's refused for just three reasons: a single block is too wide for the room beside the labels, a part's number other than 0 is too wide for that room, or a row doesn't fit at the unit that its series takes.
 
 Proved, for the command (src/main.stet):
-- The call that saves or prints the picture is made only after the whole chart has been drawn and `-o` has passed its checks for the chart file and for a file that isn't an SVG. Those checks themselves are only tested. A mistake that's found in the chart, or a failure to save, never exits with 0.
+- The picture is saved or printed only after the whole chart has been drawn, and `-o` has been checked. Whether those checks recognize the chart file, and a file that isn't an SVG, is only tested.
+- If a mistake is found in the chart, or saving fails, the command never exits with 0.
 
-The page's proofs stop at the canvas, which keeps a proof-only record of what it's asked to draw. It's proved to make one SVG element for each icon, at that place, and a whole one just when the icon stands for the unit. The rest of the way from that record to the SVG's text is only tested.
+The page's proofs are about what is to be drawn, and where. They also show that each icon gets one SVG element at its place, which is a whole icon just when it stands for the unit. The rest of the way to the finished SVG is only tested.
 
 Only tested:
 - Measuring the ink, and finding the cut for a partial icon's share. These use floating point, and are compared with a separate scan of random drawings that have holes, overlaps and crossings.
