@@ -21,3 +21,37 @@ These look deliberate, but could hurt a user. The likeliest come first. The seri
 6. **A thousands comma in an outline can draw another shape,** though rows accept one. The rectangle `0,0 1,200,0 1,200,800 0,800` is drawn as a thin triangle, with exit 0. README.md warns of this.
 7. **Parts can look the same.** `#c33` and `#cc3334` pass together, as README.md warns. A part may also be `#55524d`, the gray of the key's unit.
 8. **Wide letters can leave the page.** A title of `ЮЖ` 15 times ends at 835 pixels of 800 in Chromium. An ordinary title in Cyrillic capitals fitted.
+
+## 2027-01-07, at ada8edf
+**One bug found.** This review looked where the one above didn't.
+
+### Bug: a picture that's pasted into a right-to-left web page loses its text
+Draw this chart, paste the SVG after `<!doctype html><html dir="rtl">`, as on a Hebrew or Arabic site, and open that page in Chromium.
+
+    title: Homes built
+    series: New homes
+    counts: homes
+    outline: 50,0 100,46 88,46 88,96 12,96 12,46 0,46
+    Leeds = 112,340
+    York = 64,300
+
+- **The right answer:** the picture looks as it does alone. README.md says that pictures can be pasted into a web page, and NOTES.md's rule 5 says that no icon covers any text.
+- **What happened:** every text runs leftward from where it should start, and is cut off at the picture's edge. The title reads "uilt", and Leeds's 112,340 reads ".2,340". The key's words lie on top of its icons, as "homes 2,500 =". The icons are right, and so is the same file in an `<img>` on that page.
+
+### Also tried, on the built program
+- 6,000 icons on a small grid, so full of ties: shared edges, repeated outlines, spikes, `-0`, and scales from 1e-9 to 1e200. In the 4,391 that were drawn, exact arithmetic put every cut within a thousandth of its share, even for shares 1e-18 from 0 or 1. The rest were refused for a stray hole or too little ink.
+- 3,000 random charts with emoji, Hebrew, Arabic, Japanese, markup and odd spaces. The 2,843 that fitted kept all their text, in order. They gave the same bytes as at fd29590, and those without parts did at 2ba9d77 too, and at 8114364 apart from their ids (rule 9).
+- That charts get different ids when they differ only in an 18th digit, a hole, `fill` or the order of a row's numbers.
+- Standard input that's a terminal, partly read, closed or non-blocking, and a chart cut short at every character.
+- Odd and 253-byte file names, a full standard output, and 40 runs of `-o` that were sent SIGINT or SIGKILL, which left no torn or stray file.
+- 3,000 overlapping leaves, 200 hatched strokes, and 3,000 split rows of a 50,000-corner icon. Each took under 2 s.
+
+### For the owner to decide
+The eight points above still stand. These are new, and the likeliest come first.
+
+1. **A part whose name ends in a digit runs into its number.** With parts `1`, `2` and `Under 5`, the row `630 + 250 + 168` has the text "1 630 · 2 250 · Under 5 168", which reads as thousands. Should a colon stand between a name and its number?
+2. **A color that passes can still hide the cut.** With `#e3e1cf`, a partial icon looks whole, and the key's half looks the same as its unit. An ordinary beige, `#e3dac9`, is little better. With `#ffffcf`, the part that's cut away is darker than the ink. Should the test be contrast with the pale gray?
+3. **A hole vanishes if another outline covers it.** Give README.md's house `outline: 30,50 70,50 70,90 30,90` above its `hole:`, and the house is solid, with exit 0. A hole across two outlines, such as a roof and a wall, is refused. Should a hole cut through all of an icon's outlines?
+4. **Outlines that meet edge to edge show a pale hairline** in Chromium. Try `12,46 88,46 88,96 12,96` and `50,0 100,46 0,46` at `size: 64`. In a bottle it could be taken for a level.
+5. **Parts named in both directions of writing can be jumbled.** If the first has a Hebrew name and the second is `18-64 years`, the row's text shows the first part and its number between "18-64" and "years".
+6. **README.md says a little too much in two places.** Corners are "as in SVG's `points`", but SVG's short forms `100-100` and `.5.5` are refused, with exit 1. Devices "are simply written to", but `-o /dev/zero` exits 3.
