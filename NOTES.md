@@ -1,8 +1,5 @@
 # Notes
 
-## Open question
-- What should happen when a series' longest row doesn't fit at the unit that it takes, as when 2,340 homes take the 50 that 1,400 chose? The ticket doesn't say, and drawing it would break rule 3. For now the chart is refused, at the `unit:` line. The other way is to raise the unit of both, but then naming a series would change how it looks.
-
 ## Rules that must always hold
 1. A row has as many whole icons as its value divided by the unit, rounded down, and a partial icon just when something is left over.
 2. A partial icon shows its fraction by area. Holes aren't ink, and ink where outlines overlap counts once.
@@ -15,7 +12,7 @@
 9. Every chart that's still accepted looks exactly as it did, and so does any series without parts or a `unit:` line.
 10. Each part's ink in a row, counted in whole icons, is its number divided by the unit.
 11. Splitting rows into parts never changes their unit, their count of icons or their last cut.
-12. A series with a `unit:` line has the same unit as the one that it names, and both keys say so.
+12. A series with a `unit:` line has the same unit as the one that it names, and both keys say so. If one of its rows doesn't fit at that unit, the chart is refused at the `unit:` line, and neither unit is raised.
 
 ## Other rules
 - "Fit" means within the page's width, and on no more than the series' `lines`.
