@@ -213,3 +213,34 @@ test "a mistake in a series' unit is reported" with scenarios {
     }
   })
 }
+
+test "a note that ends in a number is reported, and isn't drawn as a row" with scenarios {
+  notes: List<(Text, Int)> = [
+    ("Hull = 20\nsource: survey, n = 412\n", 4),
+    ("Hull = 20\nNote: n = 412\n", 4),
+    ("Leeds = 3 // n = 412\nHull = 20\n", 3),
+  ]
+
+  with_tool(() => {
+    for (lines, line) in notes {
+      run = run_command("", input: "{homes}{lines}")
+      expect run.exit_code == 1 and run.stdout == ""
+      expect run.stderr.contains("line {line}: a label can't hold")
+    }
+  })
+}
+
+test "labels that only resemble notes are drawn as they're written" with scenarios {
+  input = "note: Source: survey // n = 412\n{homes}// source: survey, n = 412\n"
+    + "Q1: Leeds = 3\n10:30 = 4\nTable 2: n = 12\nYes/no = 5\nWomen (n = 412) = 6\n"
+  with_tool(() => {
+    expect run_command("-o labels.svg", input: input) == CommandResult {}
+    saved = read_file("labels.svg") else panic("the picture is saved")
+    for label in ["Q1: Leeds", "10:30", "Table 2: n", "Yes/no", "Women (n = 412)"] {
+      expect saved.contains(">{label}<")
+    }
+
+    expect saved.count("<use") == 3 + 4 + 12 + 5 + 6 + 1  // The last is in the key.
+    expect saved.contains(">Source: survey // n = 412<")
+  })
+}
