@@ -232,6 +232,27 @@ test "the last equals sign ends a label" {
     == [Row { label: "Women (n = 412)", value: 63 * amounts.one }]
 }
 
+const bad_label =
+  "a label can't hold `//`, or a colon unless it's straight after a digit, as in `Q1: Leeds`"
+
+test "a label is refused just when it has `//`, or a colon that doesn't follow a digit" {
+  // The last is an Arabic 3, which isn't one of 0 to 9.
+  letters: List<Text> = ["", ":", "/", "0", "9", "x", " ", "=", "\u{663}"]
+  label = "{each(letters)}{each(letters)}{each(letters)}{each("", ":", "/")}n"
+  (above, numbers) = each((start, "412"), (two_parts, "400 + 12"))
+  chart = "{above}{label} = {numbers}\nHull = {numbers}"
+  labels: List<Text> = if label.trim().starts_with("//") {
+    ["Hull"]
+  } else if label.contains("//") or label.count(":") > label.count("0:") + label.count("9:") {
+    expect complaint(chart) == "{above.count("\n") + 1}: {bad_label}"
+    return
+  } else {
+    [label.trim(), "Hull"]
+  }
+
+  expect parse(chart).series[0].rows.map(row => "{row.label}") == labels
+}
+
 const too_pale =
   "this color is too pale to show where an icon is cut: its red, green or blue has to be below d0"
 

@@ -51,8 +51,16 @@ pub data Style {
 }
 
 // `parts` has a number for each of its series' parts.
-pub data Row { label: Text, value: Amount, parts: List<Amount> = [] }
+pub data Row { label: Label, value: Amount, parts: List<Amount> = [] }
   where parts.is_empty() or parts.sum() == value
+
+// A label can't look like a setting or a comment, or a note such as "source: n = 412" would be
+// drawn.
+pub type Label = Text where not it.contains("//") and has_colons_only_after_digits(it)
+
+fn has_colons_only_after_digits(text: Str) -> Bool {
+  every at, byte in text.bytes { byte != ':' or (at > 0 and text[at - 1].is_digit()) }
+}
 
 // Defaults are left out of a fingerprint, so that a chart with no parts or `unit:` keeps its ids.
 Series is Json { omits_defaults = true }
