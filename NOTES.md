@@ -6,7 +6,7 @@
 3. The unit always lets the longest row fit: no icon leaves the page or goes onto a line too many.
 4. The unit that's chosen is a round number, and the key says what it is.
 5. All icons in a series are its own drawing at the same size, and none covers another, or any text.
-6. A mistake in the chart file is reported, and never drawn as a wrong chart.
+6. A mistake in the chart file is reported, and never drawn as a wrong chart. No row's label holds `//`, or a colon that isn't straight after a digit.
 7. `-o` never replaces a chart file.
 8. A picture looks the same beside other pictures as it does alone, unless an identical one above it is hidden. The same chart always gives the same bytes.
 9. Every chart that's still accepted looks exactly as it did, and so does any series without parts or a `unit:` line.
@@ -33,7 +33,7 @@
 - A hole may touch its outline, but is refused if it reaches outside it or overlaps another of its holes. So is an icon with no ink. In both cases, an area under 1/10,000 of `size` squared counts as none. Whatever its area, a hole is refused if it reaches beyond the outlines' box by more than 1/100 of its longer side.
 - An icon's box is the bounds of its corners, so any padding in the original drawing is dropped. An outline with no ink of its own still counts.
 - A line ends at any of Unicode's line breaks, such as a lone CR or a word processor's soft return.
-- A setting that's unknown, or given twice, is refused, though `outline`, `hole` and `part` may repeat. A line that starts with a setting's name and a colon is never a row.
+- A setting that's unknown, or given twice, is refused, though `outline`, `hole` and `part` may repeat. A line that starts with a setting's name and a colon is never a row, and its value may hold any colon or `//`.
 - Rows may come before or after all of a series' outlines. A `hole:` or any other setting but `part:` may still follow the rows.
 - Two parts' names, or two headings, are the same if they have the same words, however they're spaced. Capitals count, so `Social` and `social` differ.
 - A `color:` above a series' parts is reported at the first `part:`. If the palette runs out, the first part that's left without a color is named.

@@ -27,6 +27,8 @@ A line is a `setting: value`, a row of the form `label = number`, or a comment t
 
 The last `=` ends a row's label, so `Women (n = 412) = 63` is a row. A label can't be just a setting's name: `size = 40` is refused, while `Size = 40` and `size of home = 3` are rows.
 
+So that a note isn't drawn as a row, a label can never hold `//`, and can hold a colon only straight after a digit (0 to 9), as in `Q1: Leeds` or `10:30`. So `source: survey, n = 412` and `Leeds = 3 // n = 412` are refused. **Not every note is caught:** `Table 2: n = 412` is still a row, of 412. Put a note on a line of its own, after `//`.
+
 | Above the first series | | Default |
 |-|-|-|
 | `title`, `note` | text at the top and the bottom | |

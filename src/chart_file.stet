@@ -1,7 +1,7 @@
 // Reads a chart file. Each line is a setting, as in "size: 32", or a row, as in "Leeds = 1,200".
 import unicode
 import ./amounts { Amount }
-import ./charts { Chart, Color, Mistake, Part, Row, SameAs, Series, Style }
+import ./charts { Chart, Color, Label, Mistake, Part, Row, SameAs, Series, Style }
 import ./grid { Measure }
 import ./icons { Fill, Icon }
 import ./shapes { Point, Ring, Shape }
@@ -97,7 +97,12 @@ fn Reader.add(edit self, text: Str, line: Int) {
     fail Mistake { line, message }
   }
 
-  label = unicode.trim(padded_label)
+  label = Label.of(unicode.trim(padded_label)) else fail Mistake {
+    line,
+    message: "a label can't hold `//`, or a colon unless it's straight after a digit, "
+      + "as in `Q1: Leeds`",
+  }
+
   if is_setting(label) {
     capitalized = label[..1].upper_ascii() + label[1..]
     fail Mistake {
@@ -298,7 +303,7 @@ fn PartDrafts.finish(self) -> List<Part> {
 fn Value.mistake(self, message: Str) -> Mistake { Mistake { line: @line, message } }
 
 // Reads a row's number, or one for each of its series' parts, joined by `+`.
-fn Value.row(self, label: Str, part_count: Int) -> Row {
+fn Value.row(self, label: Label, part_count: Int) -> Row {
   if part_count == 0 {
     if @text.has('+') {
       fail @mistake("a `+` needs `part:` lines above its series' rows")

@@ -15,7 +15,7 @@ test "every setting is read" {
       lines: 3
       outline: 0,0 4,0 4,2 0,2
       hole: 1 0.5, 2 0.5, 2 1e0
-      #1 Ward: east = 1,200.5
+      #1 Ward 2: east = 1,200.5
       a=b=3
     """)
   expect (chart.title, chart.note, chart.width) == ("Homes: built = sold", "From the census", 600)
@@ -26,7 +26,7 @@ test "every setting is read" {
   expect (series.icon.width, series.icon.height) == (20, 10)
   expect series.icon.shapes[0].holes[0][2] == Point { x: 10, y: 5 }
   expect series.rows.map(row => "{row.label}/{amounts.format(row.value)}")
-    == ["#1 Ward: east/1,200.5", "a=b/3"]
+    == ["#1 Ward 2: east/1,200.5", "a=b/3"]
 }
 
 test "settings that are left out have the README's defaults" {
