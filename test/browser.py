@@ -1,0 +1,75 @@
+#!/usr/bin/env python3
+"""Shows the built program's pictures in Chromium, and checks their pixels."""
+import os
+import re
+import shutil
+import struct
+import subprocess
+import sys
+import zlib
+from pathlib import Path
+
+CHROMIUM = shutil.which("chromium") or shutil.which("chromium-browser")
+HOUSE = "outline: 50,0 100,46 88,46 88,96 12,96 12,46 0,46\n"
+
+
+def draw(chart):
+    run = subprocess.run([os.environ["PROGRAM"]], input=chart.encode(), stdout=subprocess.PIPE)
+    assert run.returncode == 0, chart
+    return run.stdout.decode()
+
+
+def unfilter(kind, line, above):
+    """Undoes one of PNG's five filters, on one color of one line."""
+    for at, up in enumerate(above):
+        left, corner = (line[at - 1], above[at - 1]) if at else (0, 0)
+        if kind == 4:
+            guess = min(left, up, corner, key=lambda near: abs(left + up - corner - near))
+        else:
+            guess = (0, left, up, (left + up) // 2)[kind]
+        line[at] = (line[at] + guess) % 256
+    return line
+
+
+def read_green(png):
+    """Returns the green of each pixel, line by line. It's enough to tell ink from the page."""
+    width, height, depth, color_type = struct.unpack(">IIBB", png[16:26])
+    assert (depth, color_type) == (8, 2), "a screenshot has a byte each for red, green and blue"
+    at, packed = 8, b""
+    while at < len(png):
+        size, name = struct.unpack_from(">I4s", png, at)
+        if name == b"IDAT":
+            packed += png[at + 8 : at + 8 + size]
+        at += size + 12
+
+    data, stride, lines = zlib.decompress(packed), 1 + 3 * width, [bytes(width)]
+    for start in range(0, height * stride, stride):
+        lines.append(unfilter(data[start], bytearray(data[start + 2 : start + stride : 3]), lines[-1]))
+    return lines[1:]
+
+
+def pixels_of(picture, page=None):
+    """How a picture looks alone, or pasted after the start of a web page."""
+    file = Path("page.html" if page else "picture.svg").resolve()
+    head = '<meta charset="utf-8"><body style="margin: 0">'
+    file.write_text(f"<!doctype html>{page.format(head=head)}{picture}" if page else picture, "utf-8")
+    width, height = re.search(r'width="(\d+)" height="(\d+)"', picture).groups()
+    flags = ["--headless", "--no-sandbox", "--hide-scrollbars", "--user-data-dir=profile"]
+    flags += [f"--window-size={width},{height}", "--screenshot=shot.png"]
+    subprocess.run([CHROMIUM, *flags, file.as_uri()], capture_output=True, timeout=120, check=True)
+    return read_green(Path("shot.png").read_bytes())
+
+
+def check_homes_in_right_to_left_page():
+    homes = draw(
+        f"title: Homes built\nseries: New homes\ncounts: homes\n{HOUSE}"
+        "Leeds = 112,340\nYork = 64,300\n"
+    )
+    assert pixels_of(homes, '<html dir="rtl">{head}') == pixels_of(homes), "it looks as it does alone"
+
+
+if not CHROMIUM:
+    Path(os.environ["SKIP_FILE"]).write_text("Chromium isn't installed")
+    sys.exit()
+
+check_homes_in_right_to_left_page()
