@@ -68,8 +68,28 @@ def check_homes_in_right_to_left_page():
     assert pixels_of(homes, '<html dir="rtl">{head}') == pixels_of(homes), "it looks as it does alone"
 
 
+def check_any_text_in_right_to_left_pages():
+    """Each kind of text is written in each direction, and in both, with punctuation at its ends."""
+    mixes = ["Homes (new)!", "בתים (חדשים)!", "18-64 منازل, homes?", "(1) בתים 2 " * 7]
+    chart = f"width: 500\ntitle: {mixes[2]}\nnote: {mixes[1]}\n"
+    for words in mixes:
+        chart += f"series: {words}\ncounts: {words}\nlines: 1\n{HOUSE}"
+        chart += f"part: {words}\npart: 5 to 17\n{words} = 1,680 + 630.5\n"
+
+    picture = draw(chart)
+    alone = pixels_of(picture)
+    for page in [
+        '<html dir="rtl">{head}',
+        '<html>{head}<div dir="rtl">',
+        '<html>{head}<div style="direction: rtl; unicode-bidi: bidi-override">',
+        '<html>{head}<div dir="auto"><span hidden>בתים</span>',
+    ]:
+        assert pixels_of(picture, page) == alone, f"it looks as it does alone, after {page}"
+
+
 if not CHROMIUM:
     Path(os.environ["SKIP_FILE"]).write_text("Chromium isn't installed")
     sys.exit()
 
 check_homes_in_right_to_left_page()
+check_any_text_in_right_to_left_pages()
