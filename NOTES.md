@@ -8,7 +8,7 @@
 5. All icons in a series are its own drawing at the same size, and none covers another, or any text.
 6. A mistake in the chart file is reported, and never drawn as a wrong chart. No row's label holds `//`, or a colon that isn't straight after a digit.
 7. `-o` never replaces a chart file.
-8. A picture looks the same beside other pictures as it does alone, unless an identical one above it is hidden. The same chart always gives the same bytes.
+8. A picture looks the same in a right-to-left page, and beside other pictures, as it does alone, unless the page's own styles change it or an identical one above it is hidden. The same chart always gives the same bytes.
 9. Every chart that's still accepted looks exactly as it did, and so does any series without parts or a `unit:` line.
 10. Each part's ink in a row, counted in whole icons, is its number divided by the unit.
 11. Splitting rows into parts never changes their unit, their count of icons or their last cut.

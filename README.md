@@ -11,6 +11,8 @@ With no chart file it reads standard input, and with no `-o` it prints. It exits
 
 Any number of pictures can be pasted into one web page or SVG, since their ids include a hash of the chart. Two copies of the very same picture have the same ids, so don't hide the first with `display: none`, or the browser may leave the second's partial and divided icons uncut.
 
+A pasted picture looks the same in a right-to-left page as it does alone. **A page's own styles can still change it:** its text inherits such things as `letter-spacing`, and a rule for `svg`, `text` or `*` overrides its font, colors or direction. To keep a page's styles out, show the file with `<img>`.
+
 ## The chart file
 
     title: Homes built last year
@@ -123,5 +125,6 @@ Only tested:
 - Scaling an icon to its size, and refusing a hole that lies outside its outline.
 - Measuring and wrapping text, including that no row's value, part's number or key's number is broken across lines, and that the SVG names the font that was measured. So are the width of the labels' column, and the title, headings, note, the key's nouns and what the text of a row's parts says.
 - Writing the SVG, including that each series' number leads to its own drawing, at one size and in its color, and each partial icon to its own cut. So is turning the parts' shares into colors and cuts. test/picture.py reads the SVG of random charts with several series, long text and narrow pages, and then of the same charts split into parts. It checks the icons, the counts, the blocks, the ink of each color, the text and the key, that splitting moves no last cut, and that nothing is covered or off the page. It does the same for series that share a unit, and checks that the other series' units and icons don't change.
+- That a picture looks the same in a right-to-left page. test/browser.py compares the pixels in Chromium, and is skipped if that isn't installed.
 - That different pictures share no id. The hash has 48 bits, so two could by chance, once in 280 trillion pairs.
 - That `-o` replaces its file completely or not at all, under simulated crashes and disk failures.

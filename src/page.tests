@@ -129,6 +129,10 @@ test "text is set in the font that it was measured in" {
   expect drawn.count("font-family") == 1
 }
 
+test "text runs to the right of its place, whichever way a web page around it runs" {
+  expect attributes(picture("{houses}Leeds = 112,340"), "<svg ", "direction") == ["ltr"]
+}
+
 test "a row's icons start to the right of the widest label" {
   drawn = picture("{wedges}Leeds = 1\nNewcastle = 1")
   left = "{32 + Font.label.width("Newcastle") + 20}"

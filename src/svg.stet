@@ -9,9 +9,10 @@ import ./shapes { Ring }
 // What's been cut from a partial icon is shown in this color, so that it reads as a part.
 const ghost_color = "#e3e1dc"
 
+// Text is placed by its left end, so it mustn't inherit a right-to-left web page's direction.
 pub fn document(width: Int, height: Int, body: Html) -> Text {
   file: Html = """
-    <svg xmlns="http://www.w3.org/2000/svg" xmlns:xlink="http://www.w3.org/1999/xlink" width="{width}" height="{height}" viewBox="0 0 {width} {height}" font-family="Helvetica, Arial, sans-serif">
+    <svg xmlns="http://www.w3.org/2000/svg" xmlns:xlink="http://www.w3.org/1999/xlink" width="{width}" height="{height}" viewBox="0 0 {width} {height}" font-family="Helvetica, Arial, sans-serif" direction="ltr">
     <rect width="{width}" height="{height}" fill="#fff"/>
     {body}</svg>
 
