@@ -244,3 +244,26 @@ test "labels that only resemble notes are drawn as they're written" with scenari
     expect saved.contains(">Source: survey // n = 412<")
   })
 }
+
+test "a part that's left without a color by another series is reported" with scenarios {
+  mistakes: List<(Text, Int)> = [
+    (
+      "series: 2025\n{house}part: Social\npart: Shared\npart: Market\nLeeds = 340 + 900 + 1,100\n"
+        + "series: 2015\nunit: same as 2025\n{house}"
+        + "part: Council\npart: Market\npart: Rented\npart: Owned\nLeeds = 500 + 400 + 300 + 200\n",
+      13,
+    ),
+    (
+      "series: 2015\nunit: same as 2025\n{house}part: Social\npart: #c33 Market\nLeeds = 1,000 + 400\n"
+        + "series: 2025\n{house}part: #CC3333 Social\npart: Shared\nLeeds = 1,440 + 900\n",
+      4,
+    ),
+  ]
+
+  with_tool(() => {
+    for (input, line) in mistakes {
+      run = run_command("", input: input)
+      expect run.exit_code == 1 and run.stdout == "" and run.stderr.contains("line {line}:")
+    }
+  })
+}

@@ -499,3 +499,28 @@ test "a damaged chart is drawn or refused, and never crashes" (position: u16, ne
 
   expect drawn.ends_with("</svg>\n")
 }
+
+test "a part has the same color in series that share a unit" {
+  [earlier, later] = sections_of("""
+    series: 2015
+    counts: homes
+    unit: same as 2025
+    outline: 50,0 100,46 88,46 88,96 12,96 12,46 0,46
+    part: Social
+    part: Market
+    Leeds = 1,000 + 400
+    series: 2025
+    counts: homes
+    outline: 50,0 100,46 88,46 88,96 12,96 12,46 0,46
+    part: Social
+    part: Shared
+    part: Market
+    Leeds = 340 + 900 + 1,100
+    """)
+    else panic("there are two series")
+  (social, shared, market) = ("#c8452d", "#3b7a45", "#1f6f8b")
+  icons = paint_in(earlier, "width")
+  expect icons[..10].all(icon => icon == social) and icons[10..14].all(icon => icon == market)
+  expect icons[14..] == ["#55524d", social, market]
+  expect paint_in(later, "width")[24 + 2..] == [social, shared, market]
+}
