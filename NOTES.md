@@ -9,10 +9,11 @@
 6. A mistake in the chart file is reported, and never drawn as a wrong chart. No row's label holds `//`, or a colon that isn't straight after a digit.
 7. `-o` never replaces a chart file.
 8. A picture looks the same in a right-to-left page, and beside other pictures, as it does alone, unless the page's own styles change it or an identical one above it is hidden. The same chart always gives the same bytes.
-9. Every chart that's still accepted looks exactly as it did, and so does any series without parts or a `unit:` line.
+9. Every chart that's still accepted keeps its units, counts of icons and cuts.
 10. Each part's ink in a row, counted in whole icons, is its number divided by the unit.
 11. Splitting rows into parts never changes their unit, their count of icons or their last cut.
 12. A series with a `unit:` line has the same unit as the one that it names, and both keys say so. If one of its rows doesn't fit at that unit, the chart is refused at the `unit:` line, and neither unit is raised.
+13. In series that share a unit, a part's name has one color, unless the designer writes different ones. No two parts of a series have the same color.
 
 ## Other rules
 - "Fit" means within the page's width, and on no more than the series' `lines`.
@@ -36,7 +37,8 @@
 - A setting that's unknown, or given twice, is refused, though `outline`, `hole` and `part` may repeat. A line that starts with a setting's name and a colon is never a row, and its value may hold any colon or `//`.
 - Rows may come before or after all of a series' outlines. A `hole:` or any other setting but `part:` may still follow the rows.
 - Two parts' names, or two headings, are the same if they have the same words, however they're spaced. Capitals count, so `Social` and `social` differ.
-- A `color:` above a series' parts is reported at the first `part:`. If the palette runs out, the first part that's left without a color is named.
+- A `color:` above a series' parts is reported at the first `part:`. A part that's left without a color is reported only once the whole file has been read, and its `unit:` lines are right.
+- Only parts' colors are shared between series. A series' own `color` stays in the palette for the parts of those that share its unit.
 - A `+` joins numbers only after a row's last `=`, so `65+ = 3` is a row in any series.
 - A row's text of parts may wrap at any space, even between a name and its number. A number that's too wide for the icons' room is refused, unless it's a 0, which isn't written.
 - Labels wrap at about a fifth of the page. Text is measured as Helvetica or Arial, so a wider font, or wide letters such as Œ and Ю, can run a little over.

@@ -43,12 +43,11 @@ pub fn parse(source: [u8]) -> Chart {
   }
 
   reader.finish_series()
-  if reader.chart.series.is_empty() {
+  if reader.finished.is_empty() {
     fail Mistake { line: max(lines.size, 1), message: "the file ends with no `series:` line" }
   }
 
-  reader.link_units()
-  reader.chart
+  reader.finish()
 }
 
 // Returns the file's text, with LF for each of its line endings.
@@ -70,8 +69,11 @@ type Reader {
   chart: Chart = Chart {},
   draft: Draft? = none,
   given: Set<Text> = Set(),
-  unit_lines: Map<Size, UnitLine> = Map(),  // by the position of their series
+  finished: List<Finished> = [],
 }
+
+// A series that's been read to its end. Its link and its parts' colors may depend on those below.
+data Finished { draft: Draft, icon: Icon }
 
 data UnitLine { line: Int, heading: Text }
 
@@ -155,23 +157,52 @@ fn Reader.set_series(edit self, setting: SeriesSetting, value: Value) {
 fn Reader.start_series(edit self, name: Value) {
   @finish_series()
   @given.clear()
-  style = Style { color: palette[@chart.series.size % palette.size] }
+  style = Style { color: palette[@finished.size % palette.size] }
   @draft = Draft { line: name.line, name: name.text, style }
 }
 
 fn Reader.finish_series(edit self) {
   draft = @draft.take() else return
-  if draft.unit_line is some(unit_line) { @unit_lines[@chart.series.size] = unit_line }
-  @chart.series.push(draft.finish())
+  icon = draft.finish()
+  @finished.push(Finished { draft, icon })
 }
 
-// This comes last, since a `unit:` line may name a series below it.
-fn Reader.link_units(edit self) {
-  var by_heading = Map<Text, List<Size>>()
-  for at, series in @chart.series { by_heading.get_or_insert(name_key(series.name), []).push(at) }
+fn Reader.finish(self) -> Chart {
+  links = @unit_links()
 
-  for at, unit_line in @unit_lines {
-    UnitLine { line, heading } = unit_line
+  // A series and all that take its unit share the scheme at its position.
+  owners = List.filled_by(links.size, at => links[at]?.series else at)
+  var schemes = List.filled(links.size, Scheme {})
+  for at, series in @finished { schemes[owners[at]].add_written(series.draft.parts) }
+
+  var chart = @chart
+  for at, series in @finished {
+    Draft { line, name, style, rows, .. } = series.draft
+    parts = schemes[owners[at]].color(series.draft.parts)
+    chart.series.push(Series {
+      line,
+      name,
+      icon: series.icon,
+      style,
+      rows,
+      parts,
+      same_as: links[at],
+    })
+  }
+
+  chart
+}
+
+// For each series, the one whose unit it takes, if it has a `unit:` line.
+fn Reader.unit_links(self) -> List<SameAs?> {
+  var by_heading = Map<Text, List<Size>>()
+  for at, series in @finished {
+    by_heading.get_or_insert(name_key(series.draft.name), []).push(at)
+  }
+
+  var links: List<SameAs?> = List.filled(@finished.size, none)
+  for at, series in @finished {
+    UnitLine { line, heading } = series.draft.unit_line else continue
     matches = by_heading.get(name_key(heading))
       else fail Mistake { line, message: "no series has the heading `{heading}`" }
 
@@ -182,12 +213,14 @@ fn Reader.link_units(edit self) {
       fail Mistake { line, message: "a series can't take its own unit" }
     }
 
-    if @unit_lines.has(named) {
+    if @finished[named].draft.unit_line is not none {
       fail Mistake { line, message: "`{heading}` has a `unit:` too: name a series that has none" }
     }
 
-    @chart.series[at].same_as = SameAs { line, series: named }
+    links[at] = SameAs { line, series: named }
   }
+
+  links
 }
 
 // Two parts' names, or two headings, match if they have the same words, however they're spaced.
@@ -239,7 +272,8 @@ fn Draft.set(edit self, setting: SeriesSetting, value: Value) {
   }
 }
 
-fn Draft.finish(self) -> Series {
+// Checks that the series has all that it needs, and returns its icon.
+fn Draft.finish(self) -> Icon {
   if @shapes.is_empty() {
     fail Mistake { line: @line, message: "this series has no `outline:`" }
   }
@@ -259,7 +293,11 @@ fn Draft.finish(self) -> Series {
     }
   }
 
-  Series { line: @line, name: @name, icon, style: @style, rows: @rows, parts: @parts.finish() }
+  if @parts.list is [lone] {
+    fail Mistake { line: lone.line, message: "a series needs two or more parts, or none" }
+  }
+
+  icon
 }
 
 // A series' `part:` lines. `names` and `colors` have those that they give, each in one spelling.
@@ -284,20 +322,50 @@ fn PartDrafts.add(edit self, value: Value) {
   @list.push(part)
 }
 
-// The palette is shared out last, since a part may name a color that an earlier one would take.
-fn PartDrafts.finish(self) -> List<Part> {
-  if @list is [lone] {
-    fail Mistake { line: lone.line, message: "a series needs two or more parts, or none" }
-  }
+// The colors of the parts in series that share a unit, or in one that shares none. `used` has each
+// color that's been written or taken, in one spelling.
+type Scheme { by_name: Map<Text, Color> = Map(), used: Set<List<u8>> = Set() }
 
-  var spare = palette.filter(color => not @colors.has(charts.full_spelling(color))).reversed()
-  @list.map(part => Part {
-    name: part.name,
-    color: part.color else spare.pop() else fail Mistake {
+// Every series does this before any is colored, since a color that's written below counts too.
+fn Scheme.add_written(edit self, parts: PartDrafts) {
+  @used.add_all(parts.colors)
+  for part in parts.list {
+    if part.color is some(color) { _ = @by_name.get_or_insert(name_key(part.name), color) }
+  }
+}
+
+fn Scheme.color(edit self, parts: PartDrafts) -> List<Part> {
+  var in_series = copy parts.colors
+  parts.list.map(part => {
+    if part.color is some(written) { return Part { name: part.name, color: written } }
+
+    color = @color_for(part)
+    if not in_series.add(charts.full_spelling(color)) {
+      fail Mistake {
+        line: part.line,
+        message: "this part would take {color} from a series that shares its unit, but another "
+          + "part of this series has that color: give it one, as in `part: #333 Name`",
+      }
+    }
+
+    Part { name: part.name, color }
+  })
+}
+
+// A name that has no color yet takes the first that's left in the palette, and keeps it.
+fn Scheme.color_for(edit self, part: PartDraft) -> Color {
+  name = name_key(part.name)
+  if @by_name.get(name) is some(known) { return known }
+
+  spare = palette.first_where(color => not @used.has(charts.full_spelling(color)))
+    else fail Mistake {
       line: part.line,
       message: "the palette has no color left for this part: give it one, as in `part: #333 Name`",
-    },
-  })
+    }
+
+  @used.add(charts.full_spelling(spare))
+  @by_name[name] = spare
+  spare
 }
 
 fn Value.mistake(self, message: Str) -> Mistake { Mistake { line: @line, message } }

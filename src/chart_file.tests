@@ -449,6 +449,22 @@ test "a series can't name itself, or one that has a `unit:` too" {
 
 expect complaint("unit: same as a\n{headed("a")}") == "1: `unit` needs a `series:` line above it"
 
+// A series of six lines, or more if it has over two parts, that takes the unit of `all`.
+fn taker(parts: [Str]) -> Text { "{with_parts(parts)}\nunit: same as all\n" }
+
+test "a part takes the first color that's written for its name, and a written one stands" {
+  named = headed("all", "color: #c8452d")  // This isn't a part's, so it stays in the palette.
+  chart = parse(taker(["a", "b"]) + taker(["#100 b", "c"]) + named + taker(["#200 b", "a"]))
+  expect colors_in(chart) == ["#c8452d", "#100", "#100", "#1f6f8b", "#200", "#c8452d"]
+}
+
+test "a part can't take a color that another in its series has taken" {
+  others = taker(["#c33 a", "c"]) + taker(["#CC3333 b", "c"]) + headed("all")
+  expect complaint(taker(["a", "b"]) + others)
+    == "4: this part would take #CC3333 from a series that shares its unit, but another "
+      + "part of this series has that color: give it one, as in `part: #333 Name`"
+}
+
 // Charts with few names and colors, so that their series often have the same ones. Each name has a
 // second spelling, and so have two of the colors, of which one is in the palette.
 table Name | plain: Str | respelled: Str {
