@@ -304,6 +304,12 @@ test "a row's total is under its label, and its caption leaves out parts of 0" {
   expect small_text(picture(wine)) == ["2", "White wine 0.75 · Red wine 1.25", "0"]
 }
 
+test "a name that ends in a digit doesn't run into its number" {
+  ages = "{houses}part: Under 5\npart: 5 to 17\nLeeds = 168 + 630"
+  expect small_text(picture(ages)) == ["798", "Under 5: 168 · 5 to 17: 630"]
+  expect key_text(picture(ages))[2..] == ["Under 5", "5 to 17"]
+}
+
 test "a caption is right under the last line of icons, however tall the label is" {
   label = each("a", "word ".repeat(40))
   drawn = picture("{split_wedges.replace("lines: 1", "lines: 2")}{label} = 18 + 0 + 0")
