@@ -1,3 +1,4 @@
+import unicode
 import ./chart_file
 
 const wedges = "series: Wedges\nsize: 40\nlines: 1\ncolor: #123\noutline: 0,0 1,0 1,1\n"
@@ -339,6 +340,43 @@ test "a caption wraps in the icons' room, and a number that would break is refus
   lines = small_text(picture(chart))[1..]
   expect lines.join(" ") == "a 1,234,567.5 · c 765,432.5"
   expect lines.all(line => Font.small.width(line) <= room)
+}
+
+// Some of these names are wider than a narrow room, so they're broken at every place in turn.
+const odd_names: List<Text> = [
+  "7",
+  "Under 5",
+  "1,000",
+  "0.",
+  "Total:",
+  "10:30",
+  "W",
+  "Woodmillwoodmill",
+  "Cafe\u{301}",
+  "家🏠",
+]
+
+test "a colon parts any name from its number, and stays with the name however it wraps" {
+  (name, room) = (each(odd_names), each(7..130))
+  width = 2 * margin + Font.small.width("9") + label_gap + room
+  lines = small_text(picture("""
+    width: {width}
+    series:
+    size: 1
+    block: 1
+    outline: 0,0 1,0 1,1
+    part: {name}
+    part: x {name}
+    = 4 + 5
+    """))[1..]
+  expect lines.join("").replace(" ", "") == "{name}:4·x{name}:5".replace(" ", "")
+
+  // The names' last letters have their colons on the same line, and no line is any wider for it.
+  ending = "{unicode.graphemes(name).last() else ""}:"
+  expect lines.sum(line => "{line} ".count("{ending} ")) == 2
+  for line in lines {
+    expect Font.small.width(line) <= room or unicode.grapheme_count(line) == 1 or line == ending
+  }
 }
 
 test "a 0 isn't written, so it needs no room" {
