@@ -40,7 +40,7 @@
 - A `color:` above a series' parts is reported at the first `part:`. A part that's left without a color is reported only once the whole file has been read, and its `unit:` lines are right.
 - Only parts' colors are shared between series. A series' own `color` stays in the palette for the parts of those that share its unit.
 - A `+` joins numbers only after a row's last `=`, so `65+ = 3` is a row in any series.
-- A row's text of parts may wrap at any space, even between a name and its number. A number that's too wide for the icons' room is refused, unless it's a 0, which isn't written.
+- A row's text of parts may wrap at any space, even between a name's colon and its number. Every name gets a colon, even one that ends in a colon already. If a name has to be broken, its last letter stays with the colon, though the two may run into the right margin. A number that's too wide for the icons' room is refused, unless it's a 0, which isn't written.
 - Labels wrap at about a fifth of the page. Text is measured as Helvetica or Arial, so a wider font, or wide letters such as Œ and Ю, can run a little over.
 - `-o` replaces its file completely or not at all. It looks at the file before the chart is read for mistakes. One that it can't read is kept, with exit 3.
 - `-o` reads the start of a file as UTF-8, with ASCII's white space. So it keeps an SVG in UTF-16, and a file that has only white space.

@@ -87,7 +87,7 @@ A series that takes a unit keeps its own icon, `color`, parts and key, which sho
 
 A series may have two or more `part:` lines above its rows, and then it can't have a `color:`. Each gives a name, after a color if it starts with `#`. In a series that shares no unit, a part with no color takes the first of the palette's five that no part of the series names or has taken, and is refused if none is left. A part's color can't be too pale, and no two parts of a series may have the same name or color, so `#c33` and `#CC3333` clash. **Colors that are merely alike pass,** so check by eye that a reader can tell them apart.
 
-Each row has one number for each part, in order, joined by `+`. Its value is their exact sum, which can have at most 18 digits before its point. The row gets the unit, icons and last cut that its total would get alone. The parts color those icons in order, and an icon where they meet is divided by area, in the direction of `fill`. Small text under the icons gives the parts that aren't 0, and the key names every color. examples/parts.chart has more.
+Each row has one number for each part, in order, joined by `+`. Its value is their exact sum, which can have at most 18 digits before its point. The row gets the unit, icons and last cut that its total would get alone. The parts color those icons in order, and an icon where they meet is divided by area, in the direction of `fill`. Small text under the icons gives the parts that aren't 0, as in "Under 5: 168 · 5 to 17: 630", and the key names every color. examples/parts.chart has more.
 
 A series and all that take its unit color their parts together, from the top of the file down, so a name has one color in all of them unless you write different ones. Names match as headings do.
 - A written color always stands.
@@ -129,7 +129,7 @@ Only tested:
 - Measuring the ink, and finding the cut for a partial icon's share. These use floating point, and are compared with a separate scan of random drawings that have holes, overlaps and crossings.
 - Reading the chart file, including where its lines end, picking out each number, giving each part its color, matching a `unit:` line to a heading, and reporting its mistakes by line. The colors of parts in series that share a unit are compared with a plain model, on random charts.
 - Scaling an icon to its size, and refusing a hole that lies outside its outline.
-- Measuring and wrapping text, including that no row's value, part's number or key's number is broken across lines, and that the SVG names the font that was measured. So are the width of the labels' column, and the title, headings, note, the key's nouns and what the text of a row's parts says.
+- Measuring and wrapping text, including that no row's value, part's number or key's number is broken across lines, that a part's colon stays with its name, and that the SVG names the font that was measured. So are the width of the labels' column, and the title, headings, note, the key's nouns and what the text of a row's parts says.
 - Writing the SVG, including that each series' number leads to its own drawing, at one size and in its color, and each partial icon to its own cut. So is turning the parts' shares into colors and cuts. test/picture.py reads the SVG of random charts with several series, long text and narrow pages, and then of the same charts split into parts. It checks the icons, the counts, the blocks, the ink of each color, the text and the key, that splitting moves no last cut, and that nothing is covered or off the page. It does the same for series that share a unit, and checks that the other series' units and icons don't change.
 - That a picture looks the same in a right-to-left page. test/browser.py compares the pixels in Chromium, and is skipped if that isn't installed.
 - That different pictures share no id. The hash has 48 bits, so two could by chance, once in 280 trillion pairs.

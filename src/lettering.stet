@@ -34,7 +34,8 @@ fn advance(letter: Str) -> Int {
   }
 }
 
-// Text that's been broken into lines. Only a line of a single letter can be wider than `width`.
+// Text that's been broken into lines. Only a line of a single letter, with any colon that's kept
+// with it, can be wider than `width`.
 pub type Paragraph {
   pub readonly text: ProofOnly<Text>,
   pub readonly font: Font,
@@ -42,7 +43,8 @@ pub type Paragraph {
   pub readonly width: Int,
 }
 
-pub fn Font.paragraph(self, text: Str, room: Int) -> Paragraph {
+// With `keeps_colons`, a word is never broken just before a colon that ends it.
+pub fn Font.paragraph(self, text: Str, room: Int, keeps_colons: Bool = false) -> Paragraph {
   claim result.text == text and result.width == min(@width(text), room)
 
   width = @width(text)
@@ -51,7 +53,7 @@ pub fn Font.paragraph(self, text: Str, room: Int) -> Paragraph {
   } else if width <= room {
     [text]
   } else {
-    @wrap(text, room)
+    @wrap(text, room, keeps_colons)
   }
 
   Paragraph { text: proof_only(text), font: self, lines, width: min(width, room) }
@@ -60,15 +62,22 @@ pub fn Font.paragraph(self, text: Str, room: Int) -> Paragraph {
 pub fn Paragraph.height(self) -> Int { @lines.size * @font.line_height }
 
 // Breaks text into lines at its spaces, and inside any word that's too long for a line.
-fn Font.wrap(self, text: Str, room: Int) -> List<Text> {
+fn Font.wrap(self, text: Str, room: Int, keeps_colons: Bool) -> List<Text> {
   wrapping
     .at_spaces(text, F64(room), word => F64(@width(word)))
-    .flat_map(line => @break_anywhere(line, room))
+    .flat_map(line => @break_anywhere(line, room, keeps_colons))
 }
 
-fn Font.break_anywhere(self, text: Str, room: Int) -> List<Text> {
+fn Font.break_anywhere(self, text: Str, room: Int, keeps_colons: Bool) -> List<Text> {
+  var letters = unicode.graphemes(text).list()
+  if keeps_colons and letters is [.., before, ":"] {
+    ending = text.last_bytes(before.size + 1)
+    letters.truncate(letters.size - 2)
+    letters.push(ending)
+  }
+
   var lines = List<Text>(), line = ""
-  for letter in unicode.graphemes(text) {
+  for letter in letters {
     if not line.is_empty() and @width(line + letter) > room { lines.push(replace(edit line, "")) }
     line.add(letter)
   }

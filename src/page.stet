@@ -293,11 +293,11 @@ fn check_part_numbers(series: Series, room: Int) {
   }
 }
 
-// The text under a row's icons, as in "Social 630 · Market 1,685". It leaves out any part of 0.
+// The text under a row's icons, as in "Social: 630 · Market: 1,685". It leaves out any part of 0.
 fn caption_of(row: Row, parts: [Part]) -> Text {
   var entries = List<Text>()
   for at, number in row.parts {
-    if number > 0 { entries.push("{parts[at].name} {amounts.format(number)}") }
+    if number > 0 { entries.push("{parts[at].name}: {amounts.format(number)}") }
   }
 
   entries.join(" · ")
@@ -370,7 +370,7 @@ fn Page.add_caption(edit self, caption: Str, icons_bottom: Int) {
 
   if caption.is_empty() { return }
 
-  paragraph = Font.small.paragraph(caption, @right - @icons_left())
+  paragraph = Font.small.paragraph(caption, @right - @icons_left(), keeps_colons: true)
   top = icons_bottom + caption_gap
   @canvas.add_text(paragraph, Place { x: @icons_left(), y: top })
   @y = max(@y, top + paragraph.height())

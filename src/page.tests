@@ -301,8 +301,8 @@ fn small_text(drawn: Str) -> List<Text> {
 
 test "a row's total is under its label, and its caption leaves out parts of 0" {
   expect small_text(picture(split_homes))
-    == ["2,340", "Social 630 · Shared 25 · Market 1,685", "430", "Shared 400 · Market 30"]
-  expect small_text(picture(wine)) == ["2", "White wine 0.75 · Red wine 1.25", "0"]
+    == ["2,340", "Social: 630 · Shared: 25 · Market: 1,685", "430", "Shared: 400 · Market: 30"]
+  expect small_text(picture(wine)) == ["2", "White wine: 0.75 · Red wine: 1.25", "0"]
 }
 
 test "a name that ends in a digit doesn't run into its number" {
@@ -316,10 +316,10 @@ test "a caption is right under the last line of icons, however tall the label is
   drawn = picture("{split_wedges.replace("lines: 1", "lines: 2")}{label} = 18 + 0 + 0")
   tops = attributes(drawn, "#100", "y")
   expect tops[0] != tops[17]
-  expect attributes(drawn, ">a 18<", "x") == attributes(drawn, "#100", "x")[..1]
+  expect attributes(drawn, ">a: 18<", "x") == attributes(drawn, "#100", "x")[..1]
 
   // An icon is 40 pixels high, and a small line's baseline is 12 below its top.
-  expect attributes(drawn, ">a 18<", "y")[0].to_int()
+  expect attributes(drawn, ">a: 18<", "y")[0].to_int()
     == tops[17].to_int().map(top => top + 40 + 4 + 12)
 }
 
@@ -338,7 +338,7 @@ test "a caption wraps in the icons' room, and a number that would break is refus
   }
 
   lines = small_text(picture(chart))[1..]
-  expect lines.join(" ") == "a 1,234,567.5 · c 765,432.5"
+  expect lines.join(" ") == "a: 1,234,567.5 · c: 765,432.5"
   expect lines.all(line => Font.small.width(line) <= room)
 }
 
@@ -371,10 +371,11 @@ test "a colon parts any name from its number, and stays with the name however it
     """))[1..]
   expect lines.join("").replace(" ", "") == "{name}:4·x{name}:5".replace(" ", "")
 
-  // The names' last letters have their colons on the same line, and no line is any wider for it.
+  // No line ends where a name does, and only a name's last letter may overflow with its colon.
+  name_ends: List<Text> = [name.replace(" ", ""), "{name}:4·x{name}".replace(" ", "")]
   ending = "{unicode.graphemes(name).last() else ""}:"
-  expect lines.sum(line => "{line} ".count("{ending} ")) == 2
-  for line in lines {
+  for at, line in lines {
+    expect not name_ends.has(lines[..at + 1].join("").replace(" ", ""))
     expect Font.small.width(line) <= room or unicode.grapheme_count(line) == 1 or line == ending
   }
 }

@@ -18,7 +18,7 @@ MARGIN = 32
 WORDS = ["Wood", "mown", "illicit", "<&>", "Mammoth", "Woodmillwoodmillwoodmillwoodmill"]
 ADVANCES = {
     **dict.fromkeys("0123456789adhno", 556),
-    **dict.fromkeys(" ,.t·", 278),
+    **dict.fromkeys(" ,.:t·", 278),
     **dict.fromkeys("=<>", 584),
     **{"i": 222, "l": 222, "c": 500, "&": 667, "w": 722, "m": 833, "M": 833, "W": 944},
 }
@@ -342,14 +342,15 @@ def box_around(texts):
 def check_caption(series, row, drawn, right):
     numbers = zip(series.parts, row.numbers)
     shown = [(part.name, written(number)) for part, number in numbers if number]
-    check_says(drawn.caption, " · ".join(f"{name} {number}" for name, number in shown))
+    check_says(drawn.caption, " · ".join(f"{name}: {number}" for name, number in shown))
+    assert not any(text.words.startswith(":") for text in drawn.caption), "a colon is by its name"
     words = iter(word for text in drawn.caption for word in text.words.split())
     assert all(number in words for _, number in shown), "a number isn't broken"
 
     for index, (line, _, (x, y, width, _)) in enumerate(drawn.caption):
         below = y - drawn.icons[-1].y - extent(drawn.icons[-1].shapes)[1]
         assert x == drawn.icons[0].x and 0 < below - 16 * index < 10, "it's just under the icons"
-        assert x + width <= right or len(line) == 1, "it wraps in their room"
+        assert x + width <= right or len(line.removesuffix(":")) == 1, "it wraps in their room"
 
 
 def check_series(series, section, right):
