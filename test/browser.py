@@ -87,9 +87,18 @@ def check_any_text_in_right_to_left_pages():
         assert pixels_of(picture, page) == alone, f"it looks as it does alone, after {page}"
 
 
+def check_wall_and_roof():
+    chart = "series: Children\nsize: {}\n{}part: Under 5\npart: 5 to 17\nLeeds = 168 + 630\n"
+    wall_and_roof = "outline: 12,46 88,46 88,96 12,96\noutline: 0,46 100,46 50,0\n"
+    for size in (64, 32):
+        joined, whole = (pixels_of(draw(chart.format(size, it))) for it in (wall_and_roof, HOUSE))
+        assert joined == whole, "a wall and a roof look like a house of one outline"
+
+
 if not CHROMIUM:
     Path(os.environ["SKIP_FILE"]).write_text("Chromium isn't installed")
     sys.exit()
 
 check_homes_in_right_to_left_page()
 check_any_text_in_right_to_left_pages()
+check_wall_and_roof()
