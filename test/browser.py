@@ -1,6 +1,7 @@
 #!/usr/bin/env python3
 """Shows the built program's pictures in Chromium, and checks their pixels."""
 import os
+import random
 import re
 import shutil
 import struct
@@ -95,6 +96,60 @@ def check_wall_and_roof():
         assert joined == whole, "a wall and a roof look like a house of one outline"
 
 
+def between(start, end, share):
+    return tuple(a + (b - a) * share for a, b in zip(start, end))
+
+
+def cut_up(rng, quad, depth):
+    """Shapes that together ink just this convex quadrilateral. Each is an outline and its holes."""
+    turn = rng.randrange(4)
+    a, b, c, d = quad = quad[turn:] + quad[:turn]
+    if depth:
+        # Later cuts end partway along this one, where the other side has no corner.
+        share = rng.uniform(0.2, 0.8)
+        p, q = between(a, b, share), between(d, c, rng.choice([share, rng.uniform(0.2, 0.8)]))
+        return cut_up(rng, [a, p, q, d], depth - 1) + cut_up(rng, [p, b, c, q], rng.randrange(depth))
+
+    middle = between(between(a, b, 0.5), between(c, d, 0.5), 0.5)
+    e, f, g, h = window = [between(corner, middle, 0.4) for corner in quad]
+    door = [between(a, b, 0.3), between(a, b, 0.7), middle]
+    return rng.choice([
+        [[quad]],
+        [[[a, b, b, c, a]], [[a, c, d]]],  # with repeated corners
+        [[quad], [quad], [window]],  # overlapping
+        [[quad, window], [window]],  # with a hole that's plugged
+        [[quad, door], [door]],  # with one that touches its outline
+        [[quad, [e, g, f, h]], [[e, g, f, h]]],  # with one that crosses itself
+        [[[a, c, b, d]], [[a, b, d, c]]],  # as two outlines that cross themselves
+    ])
+
+
+def lines_of(rng, shapes):
+    """The shapes in any order, with each ring's corners running either way."""
+    return "".join(
+        f"{'hole' if index else 'outline'}: "
+        + " ".join(f"{x},{y}" for x, y in ring[:: rng.choice([1, -1])])
+        + "\n"
+        for shape in rng.sample(shapes, len(shapes))
+        for index, ring in enumerate(shape)
+    )
+
+
+def check_pieces_look_like_the_whole():
+    """A square is cut up in many ways, and is drawn whole, divided and partial."""
+    rng, square = random.Random(1), [(0, 0), (100, 0), (100, 100), (0, 100)]
+    in_pieces = whole = "width: 400\n"
+    for _ in range(40):
+        start = f"series:\nsize: {rng.choice([15, 32, 32, 48])}\nfill: {rng.choice(['right', 'up'])}\n"
+        end = "part: a\npart: b\n= 1.3 + 2.4\nlines: 1\n"
+        in_pieces += start + lines_of(rng, cut_up(rng, square, rng.randint(1, 4))) + end
+        whole += start + lines_of(rng, [[square]]) + end
+
+    lines = zip(pixels_of(draw(in_pieces)), pixels_of(draw(whole)), strict=True)
+    differing = sum(got != right for line, model in lines for got, right in zip(line, model))
+    assert differing == 0, f"{differing} pixels show where the pieces meet"
+
+
 if not CHROMIUM:
     Path(os.environ["SKIP_FILE"]).write_text("Chromium isn't installed")
     sys.exit()
@@ -102,3 +157,4 @@ if not CHROMIUM:
 check_homes_in_right_to_left_page()
 check_any_text_in_right_to_left_pages()
 check_wall_and_roof()
+check_pieces_look_like_the_whole()
