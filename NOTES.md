@@ -2,7 +2,7 @@
 
 ## Rules that must always hold
 1. A row has as many whole icons as its value divided by the unit, rounded down, and a partial icon just when something is left over.
-2. A partial icon shows its fraction by area. Holes aren't ink, and ink where outlines overlap counts once.
+2. A partial icon shows its fraction by area. Holes aren't ink, and ink where outlines overlap counts once. Outlines that meet edge to edge look like one shape, with the same ink.
 3. The unit always lets the longest row fit: no icon leaves the page or goes onto a line too many.
 4. The unit that's chosen is a round number, and the key says what it is.
 5. All icons in a series are its own drawing at the same size, and none covers another, or any text.
@@ -31,6 +31,7 @@
 - In a series with parts, the key's unit icons are dark gray (`#55524d`). Every part follows them, even one that's 0 in every row.
 - The key's number is never broken across lines. Beside a very wide icon, it may run into the right margin.
 - An outline that crosses itself is filled by the even-odd rule, so a five-line star has an empty middle.
+- When several outlines are joined, edges within 1/5,000 of a pixel count as meeting, since corners are rounded. So a gap or a sliver of ink that thin is left out, unless the icon is nearly as thin. A wider gap is drawn, and may show as a line.
 - A hole may touch its outline, but is refused if it reaches outside it or overlaps another of its holes. So is an icon with no ink. In both cases, an area under 1/10,000 of `size` squared counts as none. Whatever its area, a hole is refused if it reaches beyond the outlines' box by more than 1/100 of its longer side.
 - An icon's box is the bounds of its corners, so any padding in the original drawing is dropped. An outline with no ink of its own still counts.
 - A line ends at any of Unicode's line breaks, such as a lone CR or a word processor's soft return.

@@ -50,6 +50,8 @@ So that a note isn't drawn as a row, a label can never hold `//`, and can hold a
 | `lines` | the most lines that a row may take | 2 |
 | `unit` | `same as` and another series' heading, to take that one's unit, as described below | its own |
 
+An icon's outlines are joined into one shape in the SVG, so no line shows where they meet edge to edge, whichever way their corners run. An icon with just one outline is written as it was drawn, so a faint line may remain where that outline crosses or touches itself.
+
 A series with no `unit:` line gets its own unit. It's the smallest of 1, 2 or 5 times a power of ten that lets the longest row fit, but never finer than the last decimal place in the series, so whole numbers get a unit of at least 1. For a smaller unit, allow more `lines`, a smaller `size` or more `width`.
 
 ## Sharing a unit
@@ -127,6 +129,7 @@ The page's proofs are about what is to be drawn, and where. They also show that 
 
 Only tested:
 - Measuring the ink, and finding the cut for a partial icon's share. These use floating point, and are compared with a separate scan of random drawings that have holes, overlaps and crossings.
+- Joining an icon's outlines into one shape. Its ink is compared with the same scan, and test/browser.py checks in Chromium that a square in many pieces has the pixels of a whole one.
 - Reading the chart file, including where its lines end, picking out each number, giving each part its color, matching a `unit:` line to a heading, and reporting its mistakes by line. The colors of parts in series that share a unit are compared with a plain model, on random charts.
 - Scaling an icon to its size, and refusing a hole that lies outside its outline.
 - Measuring and wrapping text, including that no row's value, part's number or key's number is broken across lines, that a part's colon stays with its name, and that the SVG names the font that was measured. So are the width of the labels' column, and the title, headings, note, the key's nouns and what the text of a row's parts says.

@@ -62,7 +62,7 @@ fn has_colons_only_after_digits(text: Str) -> Bool {
   every at, byte in text.bytes { byte != ':' or (at > 0 and text[at - 1].is_digit()) }
 }
 
-// Defaults are left out of a fingerprint, so that a chart with no parts or `unit:` keeps its ids.
+// Defaults are left out of a fingerprint, so that a new field changes only the ids that it must.
 Series is Json { omits_defaults = true }
 Row is Json { omits_defaults = true }
 

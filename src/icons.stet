@@ -6,7 +6,13 @@ import ./shapes { Point, Ring, Shape }
 
 // Corners are rounded to this many decimal places of a pixel before they're measured, so that
 // what's measured is what's written.
-pub const places = 4
+const places = 4
+
+// A cut, or a point where edges cross, gets more, so that it's still accurate in a thin icon.
+pub const fine_places = places + 2
+
+// Edges that were drawn along one line are less than this many pixels apart, once they're rounded.
+const rounding_gap = 0.0002
 
 // An area too small to see, as a share of the square that the icon fits in.
 const speck = 0.0001
@@ -23,10 +29,13 @@ pub type Icon {
   pub readonly width: Measure,
   pub readonly height: Measure,
   fill: Fill,
-  profile: ink.Profile,  // measured in the direction of `fill`
+  profile: ink.Profile,        // measured in the direction of `fill`
+  joined: List<Ring>? = none,  // the boundary of its shapes, if it has several
 }
 
-pub Icon is Json  // for a chart's fingerprint
+// This is for a chart's fingerprint. It covers `joined`, so a picture can't take its icon from an
+// older one of the same chart, whose shapes were apart.
+pub Icon is Json { omits_defaults = true }
 
 pub type Problem = no_ink | too_large | stray_hole(shape: Size)
 
@@ -60,7 +69,32 @@ pub fn Icon.new(drawing: [Shape], size: Measure, fill: Fill = :right) -> Icon {
 
   if profile.area() < least_area { fail Problem.no_ink }
 
-  Icon { shapes, width: scale.side(bounds.width), height: scale.side(bounds.height), fill, profile }
+  (width, height) = (scale.side(bounds.width), scale.side(bounds.height))
+  joined = if shapes.size > 1 { join(shapes, profile.area() / F64(size)) } else { none }
+  Icon { shapes, width, height, fill, profile, joined }
+}
+
+// The rings to fill by the even-odd rule.
+pub fn Icon.rings(self) -> List<Ring> { @joined else @shapes[0].rings() }
+
+// Traces several shapes as one. A viewer smooths each edge by itself, which leaves a pale line
+// where two meet, even in one path.
+fn join(shapes: [Shape], mean_thickness: F64) -> List<Ring> {
+  // An icon can be as thin as a rounding gap, and still has to keep its ink.
+  tolerance = min(rounding_gap, mean_thickness / 1000)
+  ink.boundary(shapes, tolerance).map(ring => tidied(ring))
+}
+
+// Rounds a ring's corners as they'll be written, and leaves out any that repeat.
+fn tidied(ring: Ring) -> Ring {
+  var corners = ring.map(corner => Point {
+    x: corner.x.round_to(fine_places),
+    y: corner.y.round_to(fine_places),
+  })
+
+  corners.dedup()
+  if corners.size > 1 and corners.first() == corners.last() { _ = corners.pop() }
+  corners
 }
 
 // The part of an icon's box that a partial icon shows.

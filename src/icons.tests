@@ -78,3 +78,33 @@ test "any drawing is refused, or lies in its box and can be cut" (
 
   expect 0 < icon.window(0.5).width < F64(icon.width)
 }
+
+test "a wall and a roof are drawn as one house, whichever way their corners run" {
+  (wall, roof) = (box(12, 46, 88, 96), ring([(0, 46), (100, 46), (50, 0)]))
+  icon = Icon([solid(each(wall, wall.reversed())), solid(each(roof, roof.reversed()))], 100)
+  expect icon.rings()
+    == [ring([(0, 46), (50, 0), (100, 46), (88, 46), (88, 96), (12, 96), (12, 46)])]
+}
+
+test "rounding a corner opens no gap along a slanted edge" {
+  // The second shape has a corner a third of the way along the edge that they share.
+  rise = each(0.1, 1.0, 7.0, 100.0, 3000.0)
+  upper = ring([(0, 0), (3, 0), (3, 3 * rise)])
+  lower = ring([(0, 0), (1, rise), (3, 3 * rise), (0, 3 * rise)])
+  icon = Icon([solid(upper), solid(lower)], each(7, 32, 64, 1000))
+  [outline] = icon.rings() else panic("it's one shape")
+  corner = icon.shapes[0].outline[2]
+  expect outline.all(
+    point => point.x == 0 or point.y == 0 or point.x == corner.x or point.y == corner.y
+  )
+}
+
+test "a gap that was drawn stays open, even at a thousandth of a pixel" {
+  expect Icon([solid(box(0, 0, 32, 16)), solid(box(0, 16.001, 32, 32))], 32).rings().size == 2
+  expect Icon([solid(box(0, 0, 16, 32)), solid(box(16.001, 0, 32, 32))], 32).rings().size == 2
+}
+
+test "the thinnest icon keeps its ink" {
+  icon = Icon([solid(box(0, 0, 1, 0.0001)), solid(box(0, 0.0002, 1, 0.0003))], 1)
+  expect icon.rings() == [box(0, 0, 1, 0.0001), box(0, 0.0002, 1, 0.0003)]
+}

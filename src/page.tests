@@ -94,6 +94,11 @@ test "pictures that differ in any one thing share no id, and link only to their 
   }
 }
 
+test "a picture doesn't take its icon from an older one whose outlines were apart" {
+  drawn = picture("series:\noutline: 12,46 88,46 88,96 12,96\noutline: 0,46 100,46 50,0\na = 1")
+  expect not ids_in(drawn).has("icon-116473218526021-1")
+}
+
 test "a chart gives the same bytes, however its file is laid out" {
   expect picture("// Homes\n\n{houses}  Leeds=2,340\r\n") == picture("{houses}Leeds = 2340")
 }

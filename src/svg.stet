@@ -43,12 +43,8 @@ pub fn rule(left: Int, right: Int, y: Int) -> Html {
 pub data Stamp { picture: Int, number: Int, icon: read Icon, color: Color, parts: [Part] }
 
 pub fn Stamp.definition(self) -> Html {
-  var paths = List<Html>()
-  for shape in @icon.shapes {
-    paths.push("<path d=\"{shape.rings().map(ring => path_data(ring)).join(" ")}\"/>\n")
-  }
-
-  "<defs><g id=\"icon-{@picture}-{@number}\" fill-rule=\"evenodd\">\n{paths}</g></defs>\n"
+  path: Html = "<path d=\"{@icon.rings().map(ring => path_data(ring)).join(" ")}\"/>"
+  "<defs><g id=\"icon-{@picture}-{@number}\" fill-rule=\"evenodd\">\n{path}\n</g></defs>\n"
 }
 
 pub fn Stamp.whole(self, at: Place, color: Str) -> Html {
@@ -113,5 +109,4 @@ fn path_data(ring: Ring) -> Text {
   "M{ring.map(corner => "{pixels(corner.x)},{pixels(corner.y)}").join(" L")} Z"
 }
 
-// A cut gets more places than a corner, so that it's still accurate in a thin icon.
-fn pixels(length: F64) -> Text { length.to_fixed(icons.places + 2).without_trailing_zeros() }
+fn pixels(length: F64) -> Text { length.to_fixed(icons.fine_places).without_trailing_zeros() }

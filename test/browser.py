@@ -140,7 +140,8 @@ def check_pieces_look_like_the_whole():
     rng, square = random.Random(1), [(0, 0), (100, 0), (100, 100), (0, 100)]
     in_pieces = whole = "width: 400\n"
     for _ in range(40):
-        start = f"series:\nsize: {rng.choice([15, 32, 32, 48])}\nfill: {rng.choice(['right', 'up'])}\n"
+        # At these sizes, no cut falls on half a pixel, whose color could be rounded either way.
+        start = f"series:\nsize: {rng.choice([16, 32, 32, 48])}\nfill: {rng.choice(['right', 'up'])}\n"
         end = "part: a\npart: b\n= 1.3 + 2.4\nlines: 1\n"
         in_pieces += start + lines_of(rng, cut_up(rng, square, rng.randint(1, 4))) + end
         whole += start + lines_of(rng, [[square]]) + end

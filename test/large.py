@@ -29,6 +29,21 @@ def assert_cut_in_the_middle(outlines):
 assert_cut_in_the_middle(f"outline: {ring(100_000, 10)}\nhole: {ring(100_000, 6)}")
 assert_cut_in_the_middle(f"outline: {ring(500, 10, turns=249)}")
 
+# The washer in two halves, and a grid of 400 bars, each of which is traced as one shape.
+angles = [math.pi * index / 50_000 for index in range(50_001)]
+half = [(10, angle) for angle in angles] + [(6, angle) for angle in reversed(angles)]
+assert_cut_in_the_middle(
+    "\n".join(
+        "outline: " + " ".join(f"{r * math.cos(at)},{side * r * math.sin(at)}" for r, at in half)
+        for side in (1, -1)
+    )
+)
+bars = "".join(
+    f"outline: {at},0 {at + 1},0 {at + 1},399 {at},399\noutline: 0,{at} 0,{at + 1} 399,{at + 1} 399,{at}\n"
+    for at in range(0, 400, 2)
+)
+assert draw(f"series:\n{bars}one = 1").count("Z") == 1 + 199 * 199
+
 # A million icons in one row, and 20,000 rows. The key adds an icon to each.
 one_row = f"width: 10000\nseries:\nsize: 1\nlines: 400\n{SQUARE}all = 1,000,000"
 assert draw(one_row).count("<use") == 1_000_001

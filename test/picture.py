@@ -134,23 +134,31 @@ def chart_file(chart):
     return "\n".join(lines)
 
 
+def inked_along(shapes, y):
+    """The stretches of a horizontal line that are inked, by the even-odd rule in each shape."""
+    stretches, reached = [], -math.inf
+    for rings in shapes:
+        hits = sorted(
+            x1 + (x2 - x1) * (y - y1) / (y2 - y1)
+            for ring in rings
+            for (x1, y1), (x2, y2) in zip(ring, ring[1:] + ring[:1])
+            if (y1 < y) != (y2 < y)
+        )
+        stretches += zip(hits[::2], hits[1::2])
+    for start, end in sorted(stretches):
+        if end > reached:
+            yield max(start, reached), end
+            reached = end
+
+
 def ink_in(shapes, left, top, width, height):
-    """The inked area in a rectangle, by horizontal scan lines and the even-odd rule."""
-    area, steps = 0, 400
-    for step in range(steps):
-        y, stretches, reached = top + height * (step + 0.5) / steps, [], left
-        for rings in shapes:
-            hits = sorted(
-                x1 + (x2 - x1) * (y - y1) / (y2 - y1)
-                for ring in rings
-                for (x1, y1), (x2, y2) in zip(ring, ring[1:] + ring[:1])
-                if (y1 < y) != (y2 < y)
-            )
-            stretches += zip(hits[::2], hits[1::2])
-        for start, end in sorted(stretches):
-            area += max(min(end, left + width) - max(start, reached), 0) * height / steps
-            reached = max(reached, end)
-    return area
+    """The inked area in a rectangle, by horizontal scan lines."""
+    steps = 400
+    return sum(
+        max(min(end, left + width) - max(start, left), 0) * height / steps
+        for step in range(steps)
+        for start, end in inked_along(shapes, top + height * (step + 0.5) / steps)
+    )
 
 
 def corners_of(shapes):
@@ -265,11 +273,23 @@ def check_drawing(shapes, series):
     """The icon is the series' own drawing, scaled so that its longer side has the series' size."""
     xs, ys = zip(*corners_of(series.drawing))
     scale = series.size / max(max(xs) - min(xs), max(ys) - min(ys))
-    ring_sizes = [[len(ring) for ring in rings] for rings in series.drawing]
-    assert [[len(ring) for ring in rings] for rings in shapes] == ring_sizes, "it's the right icon"
-    for (u, v), x, y in zip(corners_of(shapes), xs, ys):
-        error = max(abs(u - (x - min(xs)) * scale), abs(v - (y - min(ys)) * scale))
-        assert error < 0.0001, "it's the right icon"
+    drawing = [
+        [[((x - min(xs)) * scale, (y - min(ys)) * scale) for x, y in ring] for ring in rings]
+        for rings in series.drawing
+    ]
+    assert len(shapes) == 1, "it's one path, so no line shows where its outlines meet"
+    if len(drawing) == 1:
+        assert list(map(len, shapes[0])) == list(map(len, drawing[0])), "it's the right icon"
+        for corner, model in zip(corners_of(shapes), corners_of(drawing)):
+            assert math.dist(corner, model) < 0.0001, "it's the right icon"
+    assert all(got < most + 0.0001 for got, most in zip(extent(shapes), extent(drawing))), "it fits"
+
+    # Rounding moves an edge by under 0.0001, so that's all the ink that either may have to itself.
+    rings = [ring for rings in drawing for ring in rings]
+    length = sum(math.dist(a, b) for ring in rings for a, b in zip(ring, ring[1:] + ring[:1]))
+    box = (0, 0, *extent(drawing))
+    unshared = 2 * ink_in(shapes + drawing, *box) - ink_in(shapes, *box) - ink_in(drawing, *box)
+    assert unshared < 0.0001 * length, "it has the drawing's ink, and no other"
 
 
 def check_cut(icon, window, share, fill):
