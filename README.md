@@ -11,7 +11,7 @@ With no chart file it reads standard input, and with no `-o` it prints. It exits
 
 Any number of pictures can be pasted into one web page or SVG, since their ids include a hash of the chart. Two copies of the very same picture have the same ids, so don't hide the first with `display: none`, or the browser may leave the second's partial and divided icons uncut.
 
-A pasted picture looks the same in a right-to-left page as it does alone. **A page's own styles can still change it:** its text inherits such things as `letter-spacing`, and a rule for `svg`, `text` or `*` overrides its font, colors or direction. To keep a page's styles out, show the file with `<img>`.
+A pasted picture looks the same in a right-to-left page as it does alone. **A page's own styles can still change it:** its text inherits such things as `letter-spacing`, and a rule for `svg`, `text` or `*` can override its font, colors or direction. To keep a page's styles out, show the file with `<img>`.
 
 ## The chart file
 

@@ -1,3 +1,6 @@
+import arrays
+import random
+
 const start = "series: Homes\noutline: 0,0 4,0 4,2 0,2\n"
 
 test "every setting is read" {
@@ -571,7 +574,7 @@ fn colors_in(chart: Chart) -> List<Text> {
   chart.series.flat_map(series => series.parts.map(part => "{part.color}"))
 }
 
-test "parts are colored, or refused, as the model says" (plans: [SeriesPlan; 5]) {
+fn check_against_model(plans: [SeriesPlan]) {
   (text, parts) = planned_chart(plans)
   expected = model_colors(parts) catch left_without {
     expect complaint(text).starts_with("{left_without.line}: ")
@@ -579,6 +582,29 @@ test "parts are colored, or refused, as the model says" (plans: [SeriesPlan; 5])
   }
 
   expect colors_in(parse(text)) == expected
+}
+
+test "parts are colored, or refused, as the model says" (plans: [SeriesPlan; 5]) {
+  check_against_model(plans)
+}
+
+// Generated plans lean small, and seldom use up the palette or write two colors for one name.
+test "so are those of crowded charts" {
+  var rng = random.new(each(0..300))
+  written_share = rng.below(6)  // in tenths
+  check_against_model(List.filled_by(4, _ => SeriesPlan {
+    family: if rng.below(4) > 0 { :first } else { :second },
+    is_named: rng.below(2) == 0,
+    parts: arrays.map([0; 5], _ => PartPlan {
+      name: Name.all[rng.below(Name.all.size)],
+      is_respelled: rng.below(2) == 0,
+      paint: if rng.below(10) < written_share {
+        Paint.all[rng.below(Paint.all.size)]
+      } else {
+        none
+      },
+    }),
+  }))
 }
 
 test "a reader can follow a color through series that share a unit" (plans: [SeriesPlan; 3]) {
