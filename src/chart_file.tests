@@ -1,4 +1,3 @@
-import arrays
 import random
 
 const start = "series: Homes\noutline: 0,0 4,0 4,2 0,2\n"
@@ -592,19 +591,23 @@ test "parts are colored, or refused, as the model says" (plans: [SeriesPlan; 5])
 test "so are those of crowded charts" {
   var rng = random.new(each(0..300))
   written_share = rng.below(6)  // in tenths
-  check_against_model(List.filled_by(4, _ => SeriesPlan {
-    family: if rng.below(4) > 0 { :first } else { :second },
-    is_named: rng.below(2) == 0,
-    parts: arrays.map([0; 5], _ => PartPlan {
-      name: Name.all[rng.below(Name.all.size)],
-      is_respelled: rng.below(2) == 0,
-      paint: if rng.below(10) < written_share {
-        Paint.all[rng.below(Paint.all.size)]
-      } else {
-        none
-      },
-    }),
-  }))
+  var plans = List<SeriesPlan>()
+  for _ in 0..4 {
+    family: Family = if rng.below(4) > 0 { :first } else { :second }
+    var plan = SeriesPlan { family, is_named: rng.below(2) == 0, parts: [none; 5] }
+    for edit part in plan.parts {
+      paint = Paint.all[rng.below(Paint.all.size)]
+      part = PartPlan {
+        name: Name.all[rng.below(Name.all.size)],
+        is_respelled: rng.below(2) == 0,
+        paint: if rng.below(10) < written_share { paint } else { none },
+      }
+    }
+
+    plans.push(plan)
+  }
+
+  check_against_model(plans)
 }
 
 test "a reader can follow a color through series that share a unit" (plans: [SeriesPlan; 3]) {
