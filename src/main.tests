@@ -18,6 +18,54 @@ test "the picture is printed or saved" with scenarios {
   })
 }
 
+const wine_picture: Str = embed "../test/pictures/wine.svg"
+
+test "a chart with a title, a note and a hole gives its picture, byte for byte" with scenarios {
+  wine = """
+    title: Wine & water
+    note: In litres
+    width: 400
+    series: Jura
+    counts: litres
+    singular: litre
+    fill: up
+    size: 40
+    lines: 1
+    outline: 0,0 4,0 4,4 0,4
+    hole: 1,2 3,2 3,4 1,4
+    Red = 2.25
+    White = 0
+    """
+  with_tool(() => {
+    write_file("wine.chart", "{wine}\n")
+    expect run_command("wine.chart") == CommandResult { stdout: wine_picture }
+  })
+}
+
+const years_picture: Str = embed "../test/pictures/years.svg"
+
+test "so does one with a shared unit, joined outlines and parts" with scenarios {
+  years = """
+    width: 400
+    series: 2015
+    unit: same as 2025
+    size: 40
+    outline: 0,0 1,0 1,1
+    Leeds = 100
+    series: 2025
+    size: 40
+    lines: 1
+    outline: 0,2 4,2 4,4 0,4
+    outline: 0,2 2,0 4,2
+    part: Social
+    part: #123 Market
+    Leeds = 150 + 125
+    """
+  with_tool(() => {
+    expect run_command("", input: "{years}\n") == CommandResult { stdout: years_picture }
+  })
+}
+
 test "a mistake is reported, and the old picture is kept" with scenarios {
   with_tool(() => {
     expect run_command("-o old.svg", input: "{chart}York = -1") == CommandResult {
@@ -30,6 +78,50 @@ test "a mistake is reported, and the old picture is kept" with scenarios {
     write_file("latin", concat([chart, [0xe9], " = 1"]))
     expect run_command("latin")
       == CommandResult { exit_code: 1, stderr: "figures: line 5: this line isn't UTF-8\n" }
+  })
+}
+
+// Each chart is refused with exit 1, no picture, and a message that has the words beside the chart.
+fn check_refused(mistakes: [(Text, Text)]) {
+  with_tool(() => {
+    for (input, words) in mistakes {
+      run = run_command("", input: input)
+      expect run.exit_code == 1 and run.stdout == "" and run.stderr.contains(words)
+    }
+  })
+}
+
+test "a stray hole, a block that's too wide and a decimal comma are reported" with scenarios {
+  check_refused([
+    (
+      "{homes}hole: 40,56 60,56 60,100 40,100\nLeeds = 3\n",
+      "line 2: a hole of this outline reaches outside it",
+    ),
+    (
+      "width: 300\nseries: Homes\nsize: 60\n{house}Leeds = 3\n",
+      "line 2: a block of these icons is 332 pixels wide",
+    ),
+    ("{homes}Leeds = 1,5\n", "line 3: expected a number"),
+  ])
+}
+
+test "a row that's too long for the unit that it takes is reported" with scenarios {
+  check_refused([
+    (
+      "series: 2015\n{house}Leeds = 1,400\nseries: 2025\nunit: same as 2015\n{house}Leeds = 2,340\n",
+      "line 5: at 50 to an icon, 2,340 doesn't fit on 2 lines",
+    ),
+  ])
+}
+
+test "a missing chart file or folder is named as the cause" with scenarios {
+  with_tool(() => {
+    unread = run_command("missing.chart")
+    unsaved = run_command("-o nowhere/homes.svg", input: "{homes}Leeds = 3\n")
+    expect (unread.exit_code, unsaved.exit_code) == (2, 3)
+    for run in [unread, unsaved] {
+      expect run.stdout == "" and run.stderr.contains("no such file or folder")
+    }
   })
 }
 
