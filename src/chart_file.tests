@@ -1,4 +1,5 @@
 import random
+import ./samples { homes }
 
 const start = "series: Homes\noutline: 0,0 4,0 4,2 0,2\n"
 
@@ -152,8 +153,7 @@ test "a series that can't be drawn is reported" {
 }
 
 test "a hole that was copied from far across the artboard is reported" {
-  house = "series:\noutline: 50,0 100,46 88,46 88,96 12,96 12,46 0,46\n"
-  expect complaint("{house}hole: 3040,3056 3060,3056 3060,3080 3040,3080\na = 3")
+  expect complaint("{homes}hole: 3040,3056 3060,3056 3060,3080 3040,3080\na = 3")
     == "2: a hole of this outline reaches outside it, or overlaps another hole"
 }
 

@@ -1,5 +1,6 @@
 // These tests run the real main on a simulated machine.
 import server/scenarios { CommandResult, check_all_or_nothing, read_file, run_command, write_file }
+import ./samples { homes, house, split_homes, split_wine, two_wines, years }
 
 const chart = "series: Wedges\nsize: 40\noutline: 0,0 1,0 1,1\nLeeds = 2,025\n"
 const old_picture = "<svg>old</svg>"
@@ -7,6 +8,8 @@ const old_picture = "<svg>old</svg>"
 fn with_tool(scene: fn()) {
   scenarios.run(main, autostart: false, files: [("chart", chart), ("old.svg", old_picture)], scene)
 }
+
+// Pictures
 
 test "the picture is printed or saved" with scenarios {
   with_tool(() => {
@@ -45,7 +48,7 @@ test "a chart with a title, a note and a hole gives its picture, byte for byte" 
 const years_picture: Str = embed "../test/pictures/years.svg"
 
 test "so does one with a shared unit, joined outlines and parts" with scenarios {
-  years = """
+  input = """
     width: 400
     series: 2015
     unit: same as 2025
@@ -62,9 +65,42 @@ test "so does one with a shared unit, joined outlines and parts" with scenarios 
     Leeds = 150 + 125
     """
   with_tool(() => {
-    expect run_command("", input: "{years}\n") == CommandResult { stdout: years_picture }
+    expect run_command("", input: "{input}\n") == CommandResult { stdout: years_picture }
   })
 }
+
+test "a chart with parts is saved" with scenarios {
+  split = each(split_homes, split_wine)
+  with_tool(() => {
+    expect run_command("-o split.svg", input: split) == CommandResult {}
+    expect read_file("split.svg") is some(saved) and saved.contains(" · ")
+  })
+}
+
+test "a chart whose series share a unit is saved" with scenarios {
+  (shared, unit) = each((years, "100 homes"), (two_wines, "0.1"))
+  with_tool(() => {
+    expect run_command("-o shared.svg", input: shared) == CommandResult {}
+    expect read_file("shared.svg") is some(saved) and saved.count(">= {unit}<") == 2
+  })
+}
+
+test "labels that only resemble notes are drawn as they're written" with scenarios {
+  input = "note: Source: survey // n = 412\n{homes}// source: survey, n = 412\n"
+    + "Q1: Leeds = 3\n10:30 = 4\nTable 2: n = 12\nYes/no = 5\nWomen (n = 412) = 6\n"
+  with_tool(() => {
+    expect run_command("-o labels.svg", input: input) == CommandResult {}
+    saved = read_file("labels.svg") else panic("the picture is saved")
+    for label in ["Q1: Leeds", "10:30", "Table 2: n", "Yes/no", "Women (n = 412)"] {
+      expect saved.contains(">{label}<")
+    }
+
+    expect saved.count("<use") == 3 + 4 + 12 + 5 + 6 + 1  // The last is in the key.
+    expect saved.contains(">Source: survey // n = 412<")
+  })
+}
+
+// Mistakes in the chart
 
 test "a mistake is reported, and the old picture is kept" with scenarios {
   with_tool(() => {
@@ -98,20 +134,93 @@ test "a stray hole, a block that's too wide and a decimal comma are reported" wi
       "line 2: a hole of this outline reaches outside it",
     ),
     (
-      "width: 300\nseries: Homes\nsize: 60\n{house}Leeds = 3\n",
+      "width: 300\nseries: Homes\nsize: 60\n{house}\nLeeds = 3\n",
       "line 2: a block of these icons is 332 pixels wide",
     ),
     ("{homes}Leeds = 1,5\n", "line 3: expected a number"),
   ])
 }
 
+test "a note that ends in a number is reported, and isn't drawn as a row" with scenarios {
+  check_refused([
+    ("{homes}Hull = 20\nsource: survey, n = 412\n", "line 4: a label can't hold"),
+    ("{homes}Hull = 20\nNote: n = 412\n", "line 4: a label can't hold"),
+    ("{homes}Leeds = 3 // n = 412\nHull = 20\n", "line 3: a label can't hold"),
+  ])
+}
+
+test "a mistake in a series' parts is reported" with scenarios {
+  split = "{homes}part: Social\npart: Market\n"
+  leeds = "Leeds = 630 + 1,710\n"
+  check_refused([
+    ("{split}{leeds}York = 430\n", "line 6"),
+    ("{homes}part: #c33 Social\npart: #CC3333 Market\n{leeds}", "line 4"),
+    ("{homes}part: Social\npart: #e0e0e0 Market\n{leeds}", "pale"),
+    ("{split}color: #3b7a45\n{leeds}", "line 5"),
+    (
+      "{split}Leeds = 999,999,999,999,999,998 + 1\nYork = 999,999,999,999,999,999.5 + 0.5\n",
+      "line 6",
+    ),
+    ("{split}{leeds}series: Trees\noutline: 50,0 90,80 10,80\nLeeds = 300 + 65\n", "line 8"),
+  ])
+}
+
+test "a mistake in a series' unit is reported" with scenarios {
+  (more, fewer) = ("{house}\nLeeds = 2,340\n", "{house}\nLeeds = 1,400\n")
+  check_refused([
+    ("series: 2025\n{more}series: 2015\nunit: 100\n{fewer}", "line 5:"),
+    ("series: New homes\n{more}series: Old homes\nunit: same as new homes\n{fewer}", "line 5:"),
+    (
+      "series: Homes\n{more}series: Flats\nunit: same as Homes\n{fewer}{homes}Leeds = 2,100\n",
+      "line 5:",
+    ),
+    (
+      "series: 2025\n{more}series: 2020\nunit: same as 2025\n{house}\nLeeds = 1,900\n"
+        + "series: 2015\nunit: same as 2020\n{fewer}",
+      "line 9:",
+    ),
+    ("series: 2025\nunit: same as 2025\n{more}", "line 2:"),
+    ("series: 2025\n{more}unit = 3\n", "line 4:"),
+    ("series: 2015\n{fewer}series: 2025\nunit: same as 2015\n{more}", "line 5:"),
+  ])
+}
+
 test "a row that's too long for the unit that it takes is reported" with scenarios {
   check_refused([
     (
-      "series: 2015\n{house}Leeds = 1,400\nseries: 2025\nunit: same as 2015\n{house}Leeds = 2,340\n",
+      "series: 2015\n{house}\nLeeds = 1,400\nseries: 2025\nunit: same as 2015\n{house}\nLeeds = 2,340\n",
       "line 5: at 50 to an icon, 2,340 doesn't fit on 2 lines",
     ),
   ])
+}
+
+test "a part that's left without a color by another series is reported" with scenarios {
+  check_refused([
+    (
+      "series: 2025\n{house}\npart: Social\npart: Shared\npart: Market\nLeeds = 340 + 900 + 1,100\n"
+        + "series: 2015\nunit: same as 2025\n{house}\n"
+        + "part: Council\npart: Market\npart: Rented\npart: Owned\nLeeds = 500 + 400 + 300 + 200\n",
+      "line 13:",
+    ),
+    (
+      "series: 2015\nunit: same as 2025\n{house}\n"
+        + "part: Social\npart: #c33 Market\nLeeds = 1,000 + 400\n"
+        + "series: 2025\n{house}\npart: #CC3333 Social\npart: Shared\nLeeds = 1,440 + 900\n",
+      "line 4:",
+    ),
+  ])
+}
+
+// Files, and what -o may replace
+
+test "files that can't be used are reported" with scenarios {
+  with_tool(() => {
+    expect run_command("x")
+      == CommandResult { exit_code: 2, stderr: "figures: \"x\": no such file or folder\n" }
+    expect run_command("chart -o nowhere/new.svg").exit_code == 3
+    expect run_command("chart -o ./chart").exit_code == 2
+    expect read_file("chart") == chart
+  })
 }
 
 test "a missing chart file or folder is named as the cause" with scenarios {
@@ -122,16 +231,6 @@ test "a missing chart file or folder is named as the cause" with scenarios {
     for run in [unread, unsaved] {
       expect run.stdout == "" and run.stderr.contains("no such file or folder")
     }
-  })
-}
-
-test "files that can't be used are reported" with scenarios {
-  with_tool(() => {
-    expect run_command("x")
-      == CommandResult { exit_code: 2, stderr: "figures: \"x\": no such file or folder\n" }
-    expect run_command("chart -o nowhere/new.svg").exit_code == 3
-    expect run_command("chart -o ./chart").exit_code == 2
-    expect read_file("chart") == chart
   })
 }
 
@@ -215,147 +314,4 @@ test "any amount of white space may come first" with scenarios {
 
 test "whatever fails, the picture is the old one or the new one" with scenarios {
   with_tool(() => check_all_or_nothing("chart -o old.svg"))
-}
-
-const homes = "series: Homes\noutline: 50,0 100,46 88,46 88,96 12,96 12,46 0,46\n"
-
-test "a chart with parts is saved" with scenarios {
-  split = each(
-    "series: New homes\n  counts: homes\n  outline: 50,0 100,46 88,46 88,96 12,96 12,46 0,46\n"
-      + "  part: #1f6f8b Social\n  part: Shared\n  part: Market\n"
-      + "  Leeds = 630 + 25 + 1,685\n  York = 0 + 400 + 30\n",
-    "series: Wine\nfill: up\noutline: 50,0 100,100 0,100\n"
-      + "part: White wine\npart: #C8452D Red wine\nJura = 0.75+1.25\nLoire = 0 + 0\n",
-  )
-  with_tool(() => {
-    expect run_command("-o split.svg", input: split) == CommandResult {}
-    expect read_file("split.svg") is some(saved) and saved.contains(" · ")
-  })
-}
-
-test "a mistake in a series' parts is reported" with scenarios {
-  parts = "part: Social\npart: Market\n"
-  leeds = "Leeds = 630 + 1,710\n"
-  mistakes: List<(Text, Text)> = [
-    ("{parts}{leeds}York = 430\n", "line 6"),
-    ("part: #c33 Social\npart: #CC3333 Market\n{leeds}", "line 4"),
-    ("part: Social\npart: #e0e0e0 Market\n{leeds}", "pale"),
-    ("{parts}color: #3b7a45\n{leeds}", "line 5"),
-    (
-      "{parts}Leeds = 999,999,999,999,999,998 + 1\nYork = 999,999,999,999,999,999.5 + 0.5\n",
-      "line 6",
-    ),
-    ("{parts}{leeds}series: Trees\noutline: 50,0 90,80 10,80\nLeeds = 300 + 65\n", "line 8"),
-  ]
-
-  with_tool(() => {
-    for (lines, complaint) in mistakes {
-      run = run_command("", input: "{homes}{lines}")
-      expect run.exit_code == 1 and run.stdout == "" and run.stderr.contains(complaint)
-    }
-  })
-}
-
-const house = "outline: 50,0 100,46 88,46 88,96 12,96 12,46 0,46\n"
-
-test "a chart whose series share a unit is saved" with scenarios {
-  (shared, unit) = each(
-    (
-      "series: 2015\ncounts: homes\nunit: same as 2025\n{house}Leeds = 1,400\n"
-        + "series: 2025\ncounts: homes\n{house}Leeds = 2,340\n",
-      "100 homes",
-    ),
-    (
-      "series: Red wine\noutline: 50,0 100,100 0,100\nJura = 1.5\n"
-        + "series: White wine\nfill: up\noutline: 50,0 100,100 0,100\npart: Dry\npart: Sweet\n"
-        + "Jura = 0.75 + 1.25\nunit: same as Red   wine\n",
-      "0.1",
-    ),
-  )
-  with_tool(() => {
-    expect run_command("-o shared.svg", input: shared) == CommandResult {}
-    expect read_file("shared.svg") is some(saved) and saved.count(">= {unit}<") == 2
-  })
-}
-
-test "a mistake in a series' unit is reported" with scenarios {
-  (more, fewer) = ("{house}Leeds = 2,340\n", "{house}Leeds = 1,400\n")
-  mistakes: List<(Text, Int)> = [
-    ("series: 2025\n{more}series: 2015\nunit: 100\n{fewer}", 5),
-    ("series: New homes\n{more}series: Old homes\nunit: same as new homes\n{fewer}", 5),
-    (
-      "series: Homes\n{more}series: Flats\nunit: same as Homes\n{fewer}"
-        + "series: Homes\n{house}Leeds = 2,100\n",
-      5,
-    ),
-    (
-      "series: 2025\n{more}series: 2020\nunit: same as 2025\n{house}Leeds = 1,900\n"
-        + "series: 2015\nunit: same as 2020\n{fewer}",
-      9,
-    ),
-    ("series: 2025\nunit: same as 2025\n{more}", 2),
-    ("series: 2025\n{more}unit = 3\n", 4),
-    ("series: 2015\n{fewer}series: 2025\nunit: same as 2015\n{more}", 5),
-  ]
-
-  with_tool(() => {
-    for (input, line) in mistakes {
-      run = run_command("", input: input)
-      expect run.exit_code == 1 and run.stdout == "" and run.stderr.contains("line {line}:")
-    }
-  })
-}
-
-test "a note that ends in a number is reported, and isn't drawn as a row" with scenarios {
-  notes: List<(Text, Int)> = [
-    ("Hull = 20\nsource: survey, n = 412\n", 4),
-    ("Hull = 20\nNote: n = 412\n", 4),
-    ("Leeds = 3 // n = 412\nHull = 20\n", 3),
-  ]
-
-  with_tool(() => {
-    for (lines, line) in notes {
-      run = run_command("", input: "{homes}{lines}")
-      expect run.exit_code == 1 and run.stdout == ""
-      expect run.stderr.contains("line {line}: a label can't hold")
-    }
-  })
-}
-
-test "labels that only resemble notes are drawn as they're written" with scenarios {
-  input = "note: Source: survey // n = 412\n{homes}// source: survey, n = 412\n"
-    + "Q1: Leeds = 3\n10:30 = 4\nTable 2: n = 12\nYes/no = 5\nWomen (n = 412) = 6\n"
-  with_tool(() => {
-    expect run_command("-o labels.svg", input: input) == CommandResult {}
-    saved = read_file("labels.svg") else panic("the picture is saved")
-    for label in ["Q1: Leeds", "10:30", "Table 2: n", "Yes/no", "Women (n = 412)"] {
-      expect saved.contains(">{label}<")
-    }
-
-    expect saved.count("<use") == 3 + 4 + 12 + 5 + 6 + 1  // The last is in the key.
-    expect saved.contains(">Source: survey // n = 412<")
-  })
-}
-
-test "a part that's left without a color by another series is reported" with scenarios {
-  mistakes: List<(Text, Int)> = [
-    (
-      "series: 2025\n{house}part: Social\npart: Shared\npart: Market\nLeeds = 340 + 900 + 1,100\n"
-        + "series: 2015\nunit: same as 2025\n{house}"
-        + "part: Council\npart: Market\npart: Rented\npart: Owned\nLeeds = 500 + 400 + 300 + 200\n",
-      13,
-    ),
-    (
-      "series: 2015\nunit: same as 2025\n{house}part: Social\npart: #c33 Market\nLeeds = 1,000 + 400\n"
-        + "series: 2025\n{house}part: #CC3333 Social\npart: Shared\nLeeds = 1,440 + 900\n",
-      4,
-    ),
-  ]
-
-  with_tool(() => {
-    for (input, line) in mistakes {
-      run = run_command("", input: input)
-      expect run.exit_code == 1 and run.stdout == "" and run.stderr.contains("line {line}:")
-    }
-  })
 }

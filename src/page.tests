@@ -1,5 +1,6 @@
 import unicode
 import ./chart_file
+import ./samples { homes, house, split_homes, split_wine, two_wines, years }
 
 const wedges = "series: Wedges\nsize: 40\nlines: 1\ncolor: #123\noutline: 0,0 1,0 1,1\n"
 
@@ -44,17 +45,15 @@ test "partial icons in one column each have their own cut" {
 
 fn ids_in(drawn: Str) -> Set<Text> { Set.of(attributes(drawn, " id=\"", "id")) }
 
-const houses = "series: Homes\noutline: 50,0 100,46 88,46 88,96 12,96 12,46 0,46\n"
-
 test "triangles that share a web page with houses keep their own icons and cuts" {
-  homes = picture("{houses}Leeds = 2340\nYork = 430")
+  houses = picture("{homes}Leeds = 2340\nYork = 430")
   trees = picture("series: Trees\noutline: 50,0 90,80 10,80\nLeeds = 2310\nYork = 490")
-  expect ids_in(homes).intersection(ids_in(trees)).keys() == []
+  expect ids_in(houses).intersection(ids_in(trees)).keys() == []
 }
 
 // Even the same cut can't be shared, since a browser ignores a clipping path in a hidden picture.
 test "pictures that differ in any one thing share no id, and link only to their own" {
-  chart = "title: a\nnote: b\n{wedges}counts: c\nLeeds = 925\n{houses}York = 430\n"
+  chart = "title: a\nnote: b\n{wedges}counts: c\nLeeds = 925\n{homes}York = 430\n"
     + "{split_wedges}Bath = 11 + 12 + 77"
   changes: List<(Text, Text)> = [
     ("title: a", "title: b"),
@@ -100,12 +99,12 @@ test "a picture doesn't take its icon from an older one whose outlines were apar
 }
 
 test "a chart gives the same bytes, however its file is laid out" {
-  expect picture("// Homes\n\n{houses}  Leeds=2,340\r\n") == picture("{houses}Leeds = 2340")
+  expect picture("// Homes\n\n{homes}  Leeds=2,340\r\n") == picture("{homes}Leeds = 2340")
 }
 
 test "the place and spacing of a `unit:` line don't change the bytes" {
-  expect picture("{wedges}unit: same as Homes\nYork = 3\n{houses}Leeds = 30")
-    == picture("// Two\n{wedges}York = 3\nunit:same  as  Homes\n{houses}Leeds = 30")
+  expect picture("{wedges}unit: same as Homes\nYork = 3\n{homes}Leeds = 30")
+    == picture("// Two\n{wedges}York = 3\nunit:same  as  Homes\n{homes}Leeds = 30")
 }
 
 test "a value that comes out even has no partial icon" {
@@ -130,13 +129,13 @@ test "a long label wraps, and leaves the icons their room" {
 }
 
 test "text is set in the font that it was measured in" {
-  drawn = picture("{houses}Kingston upon Hull and the East Riding of Yorkshire = 2340")
+  drawn = picture("{homes}Kingston upon Hull and the East Riding of Yorkshire = 2340")
   expect attributes(drawn, "<svg ", "font-family") == ["Helvetica, Arial, sans-serif"]
   expect drawn.count("font-family") == 1
 }
 
 test "text runs to the right of its place, whichever way a web page around it runs" {
-  expect attributes(picture("{houses}Leeds = 112,340"), "<svg ", "direction") == ["ltr"]
+  expect attributes(picture("{homes}Leeds = 112,340"), "<svg ", "direction") == ["ltr"]
 }
 
 test "a row's icons start to the right of the widest label" {
@@ -216,27 +215,6 @@ test "every number stays in one piece, on the narrowest page that holds it" {
   }
 }
 
-const split_homes = """
-  series: New homes
-    counts: homes
-    outline: 50,0 100,46 88,46 88,96 12,96 12,46 0,46
-    part: #1f6f8b Social
-    part: Shared
-    part: Market
-    Leeds = 630 + 25 + 1,685
-    York = 0 + 400 + 30
-  """
-
-const wine = """
-  series: Wine
-  fill: up
-  outline: 50,0 100,100 0,100
-  part: White wine
-  part: #C8452D Red wine
-  Jura = 0.75+1.25
-  Loire = 0 + 0
-  """
-
 // Each icon's colors, from the one on top to the one underneath. Each that's cut is followed by how
 // far it reaches, which is its window's `side`.
 fn paint_in(drawn: Str, side: Str) -> List<Text> {
@@ -277,7 +255,7 @@ test "the parts color the icons in order, and divide those where they meet" {
 }
 
 test "an icon that fills upward is divided across" {
-  expect paint_in(picture(wine), "height")[..2] == ["#1f6f8b to 16, #C8452D", "#C8452D"]
+  expect paint_in(picture(split_wine), "height")[..2] == ["#1f6f8b to 16, #C8452D", "#C8452D"]
 }
 
 const split_wedges =
@@ -307,11 +285,11 @@ fn small_text(drawn: Str) -> List<Text> {
 test "a row's total is under its label, and its caption leaves out parts of 0" {
   expect small_text(picture(split_homes))
     == ["2,340", "Social: 630 · Shared: 25 · Market: 1,685", "430", "Shared: 400 · Market: 30"]
-  expect small_text(picture(wine)) == ["2", "White wine: 0.75 · Red wine: 1.25", "0"]
+  expect small_text(picture(split_wine)) == ["2", "White wine: 0.75 · Red wine: 1.25", "0"]
 }
 
 test "a name that ends in a digit doesn't run into its number" {
-  ages = "{houses}part: Under 5\npart: 5 to 17\nLeeds = 168 + 630"
+  ages = "{homes}part: Under 5\npart: 5 to 17\nLeeds = 168 + 630"
   expect small_text(picture(ages)) == ["798", "Under 5: 168 · 5 to 17: 630"]
   expect key_text(picture(ages))[2..] == ["Under 5", "5 to 17"]
 }
@@ -409,7 +387,7 @@ test "the key has a gray unit and half, and then each part" {
 }
 
 test "the key has a half just when an icon is partial or divided" {
-  expect key_text(picture(wine)) == ["= 1", "= 0.5", "White wine", "Red wine"]
+  expect key_text(picture(split_wine)) == ["= 1", "= 0.5", "White wine", "Red wine"]
   expect key_text(picture("{split_wedges}a = 200 + 0 + 725")) == ["= 100", "= 50", "a", "b", "c"]
   expect key_text(picture("{split_wedges}a = 200 + 0 + 700")) == ["= 100", "a", "b", "c"]
   expect key_text(picture("{split_wedges}a = 0 + 0 + 0")) == ["= 1", "a", "b", "c"]
@@ -435,18 +413,6 @@ test "the half of a divided icon stays in one piece, on the narrowest page that 
   expect key_text(drawn).any(line => line.words().has(amounts.format(total / 2)))
 }
 
-const years = """
-  series: 2015
-  counts: homes
-  unit: same as 2025
-  outline: 50,0 100,46 88,46 88,96 12,96 12,46 0,46
-  Leeds = 1,400
-  series: 2025
-  counts: homes
-  outline: 50,0 100,46 88,46 88,96 12,96 12,46 0,46
-  Leeds = 2,340
-  """
-
 // What's drawn for each series.
 fn sections_of(text: Str) -> List<Text> {
   picture(text).split_text("<defs>").list()[1..].map(section => "{section}")
@@ -463,19 +429,7 @@ test "a series takes the unit of one below it, and its key has a half only if it
 }
 
 test "a series takes the unit of one above it, and keeps its own parts, fill and key" {
-  [red, white] = sections_of("""
-    series: Red wine
-    outline: 50,0 100,100 0,100
-    Jura = 1.5
-    series: White wine
-    fill: up
-    outline: 50,0 100,100 0,100
-    part: Dry
-    part: Sweet
-    Jura = 0.75 + 1.25
-    unit: same as Red   wine
-    """)
-    else panic("there are two series")
+  [red, white] = sections_of(two_wines) else panic("there are two series")
   expect key_text(red) == ["= 0.1"] and paint_in(red, "width").size == 15 + 1
   expect key_text(white) == ["= 0.1", "= 0.05", "Dry", "Sweet"]
 
@@ -488,9 +442,11 @@ test "a series takes the unit of one above it, and keeps its own parts, fill and
 }
 
 test "each series takes the unit that the one it names chose with its own icon and lines" {
-  (homes, wedge) = ("{houses}a = 2340\n", "{wedges}a = 2340\n")
+  (named_homes, named_wedges) = ("{homes}a = 2340\n", "{wedges}a = 2340\n")
   like = "series:\noutline: 0,0 1,0 0,1\nb = 400\nunit: same as"
-  all = sections_of("{like} Wedges\n{homes}{like} Homes\n{wedge}{like} Wedges\n{like} Homes")
+  all = sections_of(
+    "{like} Wedges\n{named_homes}{like} Homes\n{named_wedges}{like} Wedges\n{like} Homes"
+  )
   expect all.map(section => key_text(section)[0])
     == ["= 500", "= 100", "= 100", "= 500", "= 500", "= 100"]
 }
@@ -555,13 +511,13 @@ test "a part has the same color in series that share a unit" {
     series: 2015
     counts: homes
     unit: same as 2025
-    outline: 50,0 100,46 88,46 88,96 12,96 12,46 0,46
+    {house}
     part: Social
     part: Market
     Leeds = 1,000 + 400
     series: 2025
     counts: homes
-    outline: 50,0 100,46 88,46 88,96 12,96 12,46 0,46
+    {house}
     part: Social
     part: Shared
     part: Market

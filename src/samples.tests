@@ -1,4 +1,4 @@
-// Shapes for the tests to share.
+// Shapes and charts for the tests to share.
 import ./shapes { Point, Ring, Shape }
 
 pub fn ring(corners: [(F64, F64)]) -> Ring { corners.map(((x, y)) => Point { x, y }) }
@@ -8,3 +8,54 @@ pub fn box(left: F64, top: F64, right: F64, bottom: F64) -> Ring {
 }
 
 pub fn solid(outline: Ring) -> Shape { Shape { outline } }
+
+pub const house = "outline: 50,0 100,46 88,46 88,96 12,96 12,46 0,46"
+
+// The first two lines of a series of houses.
+pub const homes = "series: Homes\n{house}\n"
+
+pub const split_homes = """
+  series: New homes
+    counts: homes
+    {house}
+    part: #1f6f8b Social
+    part: Shared
+    part: Market
+    Leeds = 630 + 25 + 1,685
+    York = 0 + 400 + 30
+  """
+
+pub const split_wine = """
+  series: Wine
+  fill: up
+  outline: 50,0 100,100 0,100
+  part: White wine
+  part: #C8452D Red wine
+  Jura = 0.75+1.25
+  Loire = 0 + 0
+  """
+
+pub const years = """
+  series: 2015
+  counts: homes
+  unit: same as 2025
+  {house}
+  Leeds = 1,400
+  series: 2025
+  counts: homes
+  {house}
+  Leeds = 2,340
+  """
+
+pub const two_wines = """
+  series: Red wine
+  outline: 50,0 100,100 0,100
+  Jura = 1.5
+  series: White wine
+  fill: up
+  outline: 50,0 100,100 0,100
+  part: Dry
+  part: Sweet
+  Jura = 0.75 + 1.25
+  unit: same as Red   wine
+  """
