@@ -1,9 +1,11 @@
 // Reads a chart file. Each line is a setting, as in "size: 32", or a row, as in "Leeds = 1,200".
 import unicode
 import ./amounts { Amount }
-import ./charts { Chart, Color, Label, Mistake, Part, Row, SameAs, Series, Style }
+import ./charts { Chart, Label, Mistake, Row, SameAs, Series, Style, name_key }
+import ./colors { Color }
 import ./grid { Measure }
 import ./icons { Fill, Icon }
+import ./part_colors { PartDraft, PartDrafts, Schemes }
 import ./shapes { Point, Ring, Shape }
 
 type ChartSetting = title | note | width
@@ -26,9 +28,6 @@ fn is_setting(name: Str) -> Bool {
     or ChartSetting.from_name(name) is not none
     or SeriesSetting.from_name(name) is not none
 }
-
-// Series that name no color take these in turn, and so do a series' parts.
-const palette: List<Color> = ["#c8452d", "#1f6f8b", "#3b7a45", "#b9801a", "#6b4c8a"]
 
 // Besides LF, these end a line in text that's pasted from a spreadsheet or a word processor.
 const line_endings: List<Text> = ["\r\n", "\r", "\u{b}", "\u{c}", "\u{85}", "\u{2028}", "\u{2029}"]
@@ -157,7 +156,7 @@ fn Reader.set_series(edit self, setting: SeriesSetting, value: Value) {
 fn Reader.start_series(edit self, name: Value) {
   @finish_series()
   @given.clear()
-  style = Style { color: palette[@finished.size % palette.size] }
+  style = Style { color: colors.palette[@finished.size % colors.palette.size] }
   @draft = Draft { line: name.line, name: name.text, style }
 }
 
@@ -169,16 +168,13 @@ fn Reader.finish_series(edit self) {
 
 fn Reader.finish(self) -> Chart {
   links = @unit_links()
-
-  // A series and all that take its unit share the scheme at its position.
-  owners = List.filled_by(links.size, at => links[at]?.series else at)
-  var schemes = List.filled(links.size, Scheme {})
-  for at, series in @finished { schemes[owners[at]].add_written(series.draft.parts) }
+  var schemes = Schemes(links)
+  for at, series in @finished { schemes.for_series(at).add_written(series.draft.parts) }
 
   var chart = @chart
   for at, series in @finished {
     Draft { line, name, style, rows, .. } = series.draft
-    parts = schemes[owners[at]].color(series.draft.parts)
+    parts = schemes.for_series(at).color(series.draft.parts)
     chart.series.push(Series {
       line,
       name,
@@ -223,9 +219,6 @@ fn Reader.unit_links(self) -> List<SameAs?> {
   links
 }
 
-// Two parts' names, or two headings, match if they have the same words, however they're spaced.
-fn name_key(name: Str) -> Text { unicode.nfc(unicode.words(name).join(" ")) }
-
 // A series that's still being read. `shape_lines` has the line of each shape's outline.
 type Draft {
   line: Int,
@@ -235,7 +228,7 @@ type Draft {
   fill: Fill = :right,
   shapes: List<Shape> = [],
   shape_lines: List<Int> = [],
-  parts: PartDrafts = PartDrafts {},
+  parts: PartDrafts = PartDrafts(),
   unit_line: UnitLine? = none,
   rows: List<Row> = [],
   has_row_below_outline: Bool = false,
@@ -263,7 +256,7 @@ fn Draft.set(edit self, setting: SeriesSetting, value: Value) {
     :color => @style.color = value.color()
     :part => {
       if not @rows.is_empty() { fail value.mistake("a part belongs above its series' rows") }
-      @parts.add(value)
+      @parts.add(value.part())
     }
     :size => @size = value.measure()
     :block => @style.block = value.measure()
@@ -298,74 +291,6 @@ fn Draft.finish(self) -> Icon {
   }
 
   icon
-}
-
-// A series' `part:` lines. `names` and `colors` have those that they give, each in one spelling.
-type PartDrafts {
-  list: List<PartDraft> = [],
-  names: Set<Text> = Set(),
-  colors: Set<List<u8>> = Set(),
-}
-
-data PartDraft { line: Int, name: Text, color: Color? }
-
-fn PartDrafts.add(edit self, value: Value) {
-  part = value.part()
-  if not @names.add(name_key(part.name)) {
-    fail value.mistake("another part of this series has this name")
-  }
-
-  if part.color is some(color) and not @colors.add(charts.full_spelling(color)) {
-    fail value.mistake("another part of this series has this color")
-  }
-
-  @list.push(part)
-}
-
-// The colors of the parts in series that share a unit, or in one that shares none. `used` has each
-// color that's been written or taken, in one spelling.
-type Scheme { by_name: Map<Text, Color> = Map(), used: Set<List<u8>> = Set() }
-
-// Every series does this before any is colored, since a color that's written below counts too.
-fn Scheme.add_written(edit self, parts: PartDrafts) {
-  @used.add_all(parts.colors)
-  for part in parts.list {
-    if part.color is some(color) { _ = @by_name.get_or_insert(name_key(part.name), color) }
-  }
-}
-
-fn Scheme.color(edit self, parts: PartDrafts) -> List<Part> {
-  var in_series = copy parts.colors
-  parts.list.map(part => {
-    if part.color is some(written) { return Part { name: part.name, color: written } }
-
-    color = @color_for(part)
-    if not in_series.add(charts.full_spelling(color)) {
-      fail Mistake {
-        line: part.line,
-        message: "this part would take {color} from a series that shares its unit, but another "
-          + "part of this series has that color: give it one, as in `part: #333 Name`",
-      }
-    }
-
-    Part { name: part.name, color }
-  })
-}
-
-// A name that has no color yet takes the first that's left in the palette, and keeps it.
-fn Scheme.color_for(edit self, part: PartDraft) -> Color {
-  name = name_key(part.name)
-  if @by_name.get(name) is some(known) { return known }
-
-  spare = palette.first_where(color => not @used.has(charts.full_spelling(color)))
-    else fail Mistake {
-      line: part.line,
-      message: "the palette has no color left for this part: give it one, as in `part: #333 Name`",
-    }
-
-  @used.add(charts.full_spelling(spare))
-  @by_name[name] = spare
-  spare
 }
 
 fn Value.mistake(self, message: Str) -> Mistake { Mistake { line: @line, message } }
@@ -411,7 +336,7 @@ fn Value.measure(self) -> Measure {
 }
 
 fn Value.color(self) -> Color {
-  if not charts.is_color(@text) { fail @mistake("expected a color such as #c8452d") }
+  if not colors.is_color(@text) { fail @mistake("expected a color such as #c8452d") }
   Color.of(@text) else fail @mistake(
     "this color is too pale to show where an icon is cut: its red, green or blue has to be below d0"
   )

@@ -1,4 +1,5 @@
 import random
+import ./colors { full_spelling }
 import ./samples { homes }
 
 const start = "series: Homes\noutline: 0,0 4,0 4,2 0,2\n"
@@ -612,7 +613,7 @@ test "so are those of crowded charts" {
 
 test "a reader can follow a color through series that share a unit" (plans: [SeriesPlan; 3]) {
   (text, parts) = planned_chart(plans)
-  colors = colors_in(parse(text) catch _ { return }).map(color => charts.full_spelling(color))
+  colors = colors_in(parse(text) catch _ { return }).map(color => full_spelling(color))
   for at, part in parts {
     group = parts.filter(other => other.group == part.group)
     written = group.filter(other => other.name == part.name).filter_map(other => other.paint?.full)

@@ -1,7 +1,9 @@
 // What the designer asks for.
 import json { Json }
 import sha256
+import unicode
 import ./amounts { Amount }
+import ./colors { Color }
 import ./grid { Measure }
 import ./icons { Icon }
 
@@ -66,29 +68,8 @@ fn has_colons_only_after_digits(text: Str) -> Bool {
 Series is Json { omits_defaults = true }
 Row is Json { omits_defaults = true }
 
-// A pale color would hide the cut in a partial icon, whose missing part is pale gray.
-pub type Color = Text where is_color(it) and not is_pale(it)
-
-pub fn is_color(text: Str) -> Bool {
-  digits = text.strip_prefix("#") else return false
-  digits.size is 3 | 6 and digits.bytes.all(digit => digit.to_digit(16) is not none)
-}
-
-// The one spelling that all of a color's share, so that #c33 and #CC3333 are both #cc3333.
-pub fn full_spelling(color: Str) -> List<u8> {
-  match color.lower_ascii().bytes {
-    ['#', red, green, blue] => ['#', red, red, green, green, blue, blue]
-    six_digits => six_digits
-  }
-}
-
-// Red, green and blue are all d0 or more just when each starts with d, e or f, in either form.
-fn is_pale(color: Str) -> Bool {
-  match color.lower_ascii().bytes {
-    ['#', red, green, blue] | ['#', red, _, green, _, blue, _] => min(red, min(green, blue)) >= 'd'
-    else => false
-  }
-}
-
 // Something in the chart file that the designer has to mend.
 pub data Mistake { line: Int, message: Text }
+
+// Two parts' names, or two headings, match if they have the same words, however they're spaced.
+pub fn name_key(name: Str) -> Text { unicode.nfc(unicode.words(name).join(" ")) }

@@ -1,7 +1,8 @@
 // Lays a chart out on its page, from top to bottom.
 import ./amounts { Amount }
 import ./canvas { Canvas, DrawnIcon }
-import ./charts { Chart, Color, Mistake, Part, Row, Series, Style }
+import ./charts { Chart, Mistake, Part, Row, Series, Style }
+import ./colors { Color }
 import ./grid { Place }
 import ./lettering { Font }
 import ./panels { Figure, Panel, Taken }

@@ -1,6 +1,7 @@
 // Writes the parts of an SVG file.
 import markup
-import ./charts { Color, Part }
+import ./charts { Part }
+import ./colors { Color }
 import ./grid { Place }
 import ./icons { Icon, Window }
 import ./lettering { Font }
