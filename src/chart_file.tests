@@ -1,8 +1,18 @@
-import random
-import ./colors { full_spelling }
-import ./samples { homes }
+import ./samples { headed, homes, start, two_parts, with_parts }
 
-const start = "series: Homes\noutline: 0,0 4,0 4,2 0,2\n"
+// The line and the message of the mistake in a chart file.
+pub fn complaint(text: Str) -> Text {
+  _ = parse(text) catch mistake { return "{mistake.line}: {mistake.message}" }
+  "no complaint"
+}
+
+pub fn parts_of(parts: [Str]) -> List<Text> {
+  parse(with_parts(parts)).series[0].parts.map(part => "{part.color}/{part.name}")
+}
+
+pub fn colors_in(chart: Chart) -> List<Text> {
+  chart.series.flat_map(series => series.parts.map(part => "{part.color}"))
+}
 
 test "every setting is read" {
   chart = parse("""
@@ -58,11 +68,6 @@ test "a file from Windows is read" {
 test "rows that were pasted with carriage returns stay apart" {
   rows = parse("{start}Leeds = 1200\rYork = 900\rHull = 3\n").series[0].rows
   expect rows.map(row => row.label) == ["Leeds", "York", "Hull"]
-}
-
-fn complaint(text: Str) -> Text {
-  _ = parse(text) catch mistake { return "{mistake.line}: {mistake.message}" }
-  "no complaint"
 }
 
 // Unicode says that a line has to end at each of these.
@@ -290,38 +295,9 @@ test "so is a color of three digits" {
 
 expect complaint("{start}color: #ffd700\na = 1") == "no complaint"
 
-// A series whose first `part:` is on line 3, and which has one row.
-fn with_parts(parts: [Str]) -> Text {
-  "{start}{parts.map(part => "part: {part}\n").join("")}a = 1{" + 1".repeat(parts.size - 1)}"
-}
-
-fn parts_of(parts: [Str]) -> List<Text> {
-  parse(with_parts(parts)).series[0].parts.map(part => "{part.color}/{part.name}")
-}
-
 test "a part has a name, after a color if it starts with #" {
   expect parts_of(["#123 Social rent", "#456\u{a0}\t#1 Ward: a = 3", "Flat #789"])
     == ["#123/Social rent", "#456/#1 Ward: a = 3", "#c8452d/Flat #789"]
-}
-
-test "a part with no color takes the first that no other part names or has taken" {
-  expect parts_of(["#1f6f8b a", "b", "c"]) == ["#1f6f8b/a", "#c8452d/b", "#3b7a45/c"]
-  expect parts_of(["a", "#C8452D b"]) == ["#1f6f8b/a", "#C8452D/b"]
-  expect parts_of(["a", "b", "c", "d", "e", "#000 f"]).map(part => "{part.cut('/').0}")
-    == ["#c8452d", "#1f6f8b", "#3b7a45", "#b9801a", "#6b4c8a", "#000"]
-}
-
-test "each series has parts of its own, and they don't change another's color" {
-  split = with_parts(["a", "#123 b"])
-  [first, plain, last] =
-    parse("{split}\n{start}a = 1\n{split}").series else panic("there are three")
-  expect first.parts == last.parts and plain.parts.is_empty() and plain.style.color == "#1f6f8b"
-}
-
-test "a part that finds no color left is reported" {
-  message = "the palette has no color left for this part: give it one, as in `part: #333 Name`"
-  expect complaint(with_parts(["a", "b", "c", "d", "e", "f", "g"])) == "8: {message}"
-  expect complaint(with_parts(["a", "b", "c", "d", "e", "#3B7A45 f"])) == "7: {message}"
 }
 
 test "a part that's alone, out of place or nameless is reported" {
@@ -339,24 +315,12 @@ test "a part's color is checked as a series' is" {
     == "4: expected a color such as #c8452d"
 }
 
-test "two parts can't have one name or one color, however it's spelled" {
-  name = each("Café noir", "#123 Café noir", "Café \t noir", "Cafe\u{301} noir")
-  expect complaint(with_parts(["Café noir", "b", name]))
-    == "5: another part of this series has this name"
-  expect complaint(with_parts(["#c33 a", "b", "{each("#c33", "#C33", "#CC3333")} c"]))
-    == "5: another part of this series has this color"
-}
-
-expect parts_of(["#c33 a", "#cc3334 A", "#c33000 b"]).size == 3
-
 test "a series with parts can't have a color, and the later line is named" {
   message = "a series with parts can't have a `color:`, since each part has its own"
   expect complaint("{start}color: #123\npart: a\npart: b") == "4: {message}"
   expect complaint("{start}part: a\npart: b\ncolor: #123") == "5: {message}"
   expect complaint("{with_parts(["a", "b"])}\ncolor: #123") == "6: {message}"
 }
-
-const two_parts = "{start}part: a\npart: b\n"
 
 test "a split row has a number for each part, and their exact sum" {
   plus = each("+", " + ", "\u{a0}+\t")
@@ -390,11 +354,6 @@ test "a total has at most 18 digits before its point" {
   // These would add up to more than an i128 holds.
   many = List.filled_by(200, at => "part: #{at.hex(6)} {at}\n").join("")
   expect complaint("{start}{many}c = {nines}{" + {nines}".repeat(199)}") == "203: {message}"
-}
-
-// A series of four lines, of which `setting` is the second.
-fn headed(heading: Str, setting: Str = "") -> Text {
-  "series: {heading}\n{setting}\noutline: 0,0 4,0 4,2 0,2\na = 1\n"
 }
 
 fn links_in(all: [Text]) -> List<SameAs?> {
@@ -451,182 +410,3 @@ test "a series can't name itself, or one that has a `unit:` too" {
 }
 
 expect complaint("unit: same as a\n{headed("a")}") == "1: `unit` needs a `series:` line above it"
-
-// A series of six lines, or more if it has over two parts, that takes the unit of `all`.
-fn taker(parts: [Str]) -> Text { "{with_parts(parts)}\nunit: same as all\n" }
-
-test "a part takes the first color that's written for its name, and a written one stands" {
-  named = headed("all", "color: #c8452d")  // This isn't a part's, so it stays in the palette.
-  chart = parse(taker(["a", "b"]) + taker(["#100 b", "c"]) + named + taker(["#200 b", "a"]))
-  expect colors_in(chart) == ["#c8452d", "#100", "#100", "#1f6f8b", "#200", "#c8452d"]
-}
-
-test "a part can't take a color that another in its series has taken" {
-  others = taker(["#c33 a", "c"]) + taker(["#CC3333 b", "c"]) + headed("all")
-  expect complaint(taker(["a", "b"]) + others)
-    == "4: this part would take #CC3333 from a series that shares its unit, but another "
-      + "part of this series has that color: give it one, as in `part: #333 Name`"
-}
-
-// Charts with few names and colors, so that their series often have the same ones. Each name has a
-// second spelling, and so have two of the colors, of which one is in the palette.
-table Name | plain: Str | respelled: Str {
-  cafe     | "Café"     | "Cafe\u{301}"
-  social   | "To let"   | "To \t let"
-  small    | "to let"   | "to\u{a0}let"
-  five     | "Under 5"  | "Under  5"
-  six      | "Under 6"  | "Under  6"
-  seven    | "Under 7"  | "Under  7"
-}
-
-table Paint  | written: Str | full: Str {
-  short_red  | "#c33"       | "#cc3333"
-  long_red   | "#CC3333"    | "#cc3333"
-  black      | "#000"       | "#000000"
-  blue       | "#1f6f8b"    | "#1f6f8b"
-  blue_again | "#1F6F8B"    | "#1f6f8b"
-}
-
-data PartPlan { name: Name, is_respelled: Bool, paint: Paint? }
-
-// One series of each family is named by the others.
-type Family = first | second | alone
-data SeriesPlan { family: Family, is_named: Bool, parts: [PartPlan?; 5] }
-
-// A `part:` line. `group` is the position of the series that chooses its series' unit.
-data PartLine { line: Int, series: Int, group: Int, name: Name, paint: Paint? }
-
-// Returns a chart file that has no mistake but perhaps in its colors, and its `part:` lines.
-fn planned_chart(plans: [SeriesPlan]) -> (Text, List<PartLine>) {
-  var lines = List<Text>(), part_lines = List<PartLine>()
-  for series, plan in plans {
-    named = plans.find_where(other => other.family == plan.family and other.is_named)
-    group = if plan.family is :alone { series } else { named else series }
-    lines.append(["series: {series}", "outline: 0,0 4,0 4,2"])
-
-    var parts = List<PartPlan>()
-    for part in plan.parts.filter_map(part => part) {
-      if parts.any(other => other.name == part.name) { continue }
-      is_repeat = parts.any(other => other.paint?.full == part.paint?.full)
-      parts.push(PartPlan { ..part, paint: if is_repeat { none } else { part.paint } })
-    }
-
-    if parts.size == 1 { parts.clear() }
-    for part in parts {
-      name = if part.is_respelled { part.name.respelled } else { part.name.plain }
-      lines.push("part: {part.paint?.written else ""} {name}")
-      part_lines.push(PartLine {
-        line: lines.size,
-        series,
-        group,
-        name: part.name,
-        paint: part.paint,
-      })
-    }
-
-    lines.push("a = 1{" + 1".repeat(max(parts.size - 1, 0))}")
-    if group != series { lines.push("unit: same as {group}") }
-  }
-
-  (lines.join("\n"), part_lines)
-}
-
-data Colored { part: PartLine, written: Text, full: Text }
-data LeftWithout { line: Int }
-
-// The model, which follows the README's words, and searches the whole file for each part.
-fn model_colors(parts: [PartLine]) -> List<Text> {
-  five: List<Text> = ["#c8452d", "#1f6f8b", "#3b7a45", "#b9801a", "#6b4c8a"]
-  written = parts.filter_map(part => part.paint.map(paint => Colored {
-    part,
-    written: paint.written,
-    full: paint.full,
-  }))
-
-  var taken = List<Colored>(), colors = List<Text>()
-  for part in parts {
-    if part.paint is some(paint) {
-      colors.push(paint.written)
-      continue
-    }
-
-    others = (written + taken).filter(other => other.part.group == part.group)
-    color = if others.first_where(other => other.part.name == part.name) is some(namesake) {
-      Colored { ..namesake, part }
-    } else {
-      spare = five.first_where(color => others.all(other => other.full != color))
-        else fail LeftWithout { line: part.line }
-      Colored { part, written: spare, full: spare }
-    }
-
-    if others.any(other => other.part.series == part.series and other.full == color.full) {
-      fail LeftWithout { line: part.line }
-    }
-
-    colors.push(color.written)
-    taken.push(color)
-  }
-
-  colors
-}
-
-fn colors_in(chart: Chart) -> List<Text> {
-  chart.series.flat_map(series => series.parts.map(part => "{part.color}"))
-}
-
-fn check_against_model(plans: [SeriesPlan]) {
-  (text, parts) = planned_chart(plans)
-  expected = model_colors(parts) catch left_without {
-    expect complaint(text).starts_with("{left_without.line}: ")
-    return
-  }
-
-  expect colors_in(parse(text)) == expected
-}
-
-test "parts are colored, or refused, as the model says" (plans: [SeriesPlan; 5]) {
-  check_against_model(plans)
-}
-
-// Generated plans lean small, and seldom use up the palette or write two colors for one name.
-test "so are those of crowded charts" {
-  var rng = random.new(each(0..300))
-  written_share = rng.below(6)  // in tenths
-  var plans = List<SeriesPlan>()
-  for _ in 0..4 {
-    family: Family = if rng.below(4) > 0 { :first } else { :second }
-    var plan = SeriesPlan { family, is_named: rng.below(2) == 0, parts: [none; 5] }
-    for edit part in plan.parts {
-      paint = Paint.all[rng.below(Paint.all.size)]
-      part = PartPlan {
-        name: Name.all[rng.below(Name.all.size)],
-        is_respelled: rng.below(2) == 0,
-        paint: if rng.below(10) < written_share { paint } else { none },
-      }
-    }
-
-    plans.push(plan)
-  }
-
-  check_against_model(plans)
-}
-
-test "a reader can follow a color through series that share a unit" (plans: [SeriesPlan; 3]) {
-  (text, parts) = planned_chart(plans)
-  colors = colors_in(parse(text) catch _ { return }).map(color => full_spelling(color))
-  for at, part in parts {
-    group = parts.filter(other => other.group == part.group)
-    written = group.filter(other => other.name == part.name).filter_map(other => other.paint?.full)
-    for earlier, other in parts[..at] {
-      if other.series == part.series { expect colors[earlier] != colors[at] }
-      if other.group != part.group { continue }
-
-      // A name has two colors, or a color two names, only if the designer wrote them.
-      if other.name == part.name {
-        expect colors[earlier] == colors[at] or Set.of(written).size > 1
-      } else {
-        expect colors[earlier] != colors[at] or not written.is_empty()
-      }
-    }
-  }
-}

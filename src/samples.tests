@@ -59,3 +59,18 @@ pub const two_wines = """
   Jura = 0.75 + 1.25
   unit: same as Red   wine
   """
+
+// The first two lines of a series whose icon doesn't matter.
+pub const start = "series: Homes\noutline: 0,0 4,0 4,2 0,2\n"
+
+pub const two_parts = "{start}part: a\npart: b\n"
+
+// A series whose first `part:` is on line 3, and which has one row.
+pub fn with_parts(parts: [Str]) -> Text {
+  "{start}{parts.map(part => "part: {part}\n").join("")}a = 1{" + 1".repeat(parts.size - 1)}"
+}
+
+// A series of four lines, of which `setting` is the second.
+pub fn headed(heading: Str, setting: Str = "") -> Text {
+  "series: {heading}\n{setting}\noutline: 0,0 4,0 4,2 0,2\na = 1\n"
+}
