@@ -1,12 +1,12 @@
 // Reads a chart file. Each line is a setting, as in "size: 32", or a row, as in "Leeds = 1,200".
 import unicode
-import ./amounts { Amount }
 import ./charts { Chart, Label, Mistake, Row, SameAs, Series, Style, name_key }
-import ./colors { Color }
+import ./colors
 import ./grid { Measure }
 import ./icons { Fill, Icon }
-import ./part_colors { PartDraft, PartDrafts, Schemes }
-import ./shapes { Point, Ring, Shape }
+import ./part_colors { PartDrafts, Schemes }
+import ./shapes { Shape }
+import ./values { UnitLine, Value }
 
 type ChartSetting = title | note | width
 
@@ -73,11 +73,6 @@ type Reader {
 
 // A series that's been read to its end. Its link and its parts' colors may depend on those below.
 data Finished { draft: Draft, icon: Icon }
-
-data UnitLine { line: Int, heading: Text }
-
-// The text after a setting's colon or a row's equals sign.
-data Value { text: Str, line: Int }
 
 fn Reader.add(edit self, text: Str, line: Int) {
   (name, rest) = text.cut(':')
@@ -250,7 +245,7 @@ fn Draft.set(edit self, setting: SeriesSetting, value: Value) {
       edit shape = @shapes.last() else fail value.mistake("a hole needs an `outline:` above it")
       shape.holes.push(value.ring())
     }
-    :fill => @fill = Fill.from_name(value.text) else fail value.mistake("expected `right` or `up`")
+    :fill => @fill = value.fill()
     :counts => @style.counts = value.text
     :singular => @style.singular = value.text
     :color => @style.color = value.color()
@@ -291,90 +286,4 @@ fn Draft.finish(self) -> Icon {
   }
 
   icon
-}
-
-fn Value.mistake(self, message: Str) -> Mistake { Mistake { line: @line, message } }
-
-// Reads a row's number, or one for each of its series' parts, joined by `+`.
-fn Value.row(self, label: Label, part_count: Int) -> Row {
-  if part_count == 0 {
-    if @text.has('+') {
-      fail @mistake("a `+` needs `part:` lines above its series' rows")
-    }
-
-    return Row { label, value: @amount() }
-  }
-
-  if @text.count("+") + 1 != part_count {
-    fail @mistake(
-      "expected {part_count.with_noun("number", "numbers")}: one for each part, joined by `+`"
-    )
-  }
-
-  parts = @text.split('+').map(number => Value { text: unicode.trim(number), line: @line }.amount())
-  var total: Amount = 0
-  for part in parts {
-    if total + part >= amounts.limit {
-      fail @mistake("a row's total can have at most 18 digits before its point")
-    }
-
-    total += part
-  }
-
-  Row { label, value: total, parts }
-}
-
-fn Value.amount(self) -> Amount {
-  amounts.parse(@text) catch problem { fail @mistake(problem.message) }
-}
-
-fn Value.measure(self) -> Measure {
-  mistake = @mistake("expected a whole number from 1 to 10000")
-  amount = amounts.parse(@text) catch _ { fail mistake }
-  if amount % amounts.one != 0 { fail mistake }
-  Measure.of(Int(amount / amounts.one)) else fail mistake
-}
-
-fn Value.color(self) -> Color {
-  if not colors.is_color(@text) { fail @mistake("expected a color such as #c8452d") }
-  Color.of(@text) else fail @mistake(
-    "this color is too pale to show where an icon is cut: its red, green or blue has to be below d0"
-  )
-}
-
-// Reads a name, after a color if the text starts with `#`.
-fn Value.part(self) -> PartDraft {
-  first_word = unicode.words(@text).first() else ""
-  var part = PartDraft { line: @line, name: @text, color: none }
-  if first_word.starts_with("#") {
-    part.color = Value { text: first_word, line: @line }.color()
-    part.name = unicode.trim(@text.trim_prefix(first_word))
-  }
-
-  if part.name.is_empty() { fail @mistake("this part has no name") }
-  part
-}
-
-fn Value.unit_line(self) -> UnitLine {
-  words = unicode.words(@text)
-  if words is not ["same", "as", _, ..] {
-    fail @mistake("expected `same as` and another series' heading")
-  }
-
-  UnitLine { line: @line, heading: words[2..].join(" ") }
-}
-
-// Reads corners as SVG's `points` has them, with commas or spaces between the numbers.
-fn Value.ring(self) -> Ring {
-  var numbers = List<F64>()
-  for word in @text.replace(",", " ").words() {
-    number = word.to_float() else fail @mistake("`{word}` isn't a coordinate")
-    if not number.is_finite() { fail @mistake("`{word}` isn't a coordinate") }
-    numbers.push(number)
-  }
-
-  if numbers.size % 2 == 1 { fail @mistake("a corner has an x but no y") }
-  if numbers.size < 6 { fail @mistake("a polygon needs at least three corners") }
-
-  List.filled_by(numbers.size / 2, at => Point { x: numbers[2 * at], y: numbers[2 * at + 1] })
 }
