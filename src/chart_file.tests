@@ -1,6 +1,7 @@
 import ./shapes { Point }
 import ./samples { headed, homes, start, two_parts, with_parts }
 import ./amounts
+import ./charts { Row, Style }
 
 // The line and the message of the mistake in a chart file.
 pub fn complaint(text: Str) -> Text {

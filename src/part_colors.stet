@@ -26,7 +26,7 @@ pub fn PartDrafts.add(edit self, take part: PartDraft) {
   @list.push(part)
 }
 
-fn PartDraft.mistake(self, message: Str) -> Mistake { Mistake { line: @line, message } }
+pub fn PartDraft.mistake(self, message: Str) -> Mistake { Mistake { line: @line, message } }
 
 // A scheme for each series that has a unit of its own. Those that take its unit share its scheme.
 pub type Schemes { list: List<Scheme>, links: [SameAs?] }
