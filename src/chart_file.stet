@@ -1,10 +1,10 @@
 // Reads a chart file: its top, then each series, and last what the series take from one another.
 import ./chart_lines { Reader }
-import ./charts { Chart, Mistake, SameAs, Series, name_key }
+import ./charts { Chart, Mistake, Series }
 import ./colors { palette }
 import ./drafts { Draft }
 import ./part_colors { Schemes }
-import ./values { UnitLine }
+import ./unit_links
 
 pub fn parse(source: [u8]) -> Chart {
   text = chart_lines.decode(source)
@@ -44,7 +44,7 @@ fn read_top(edit reader: Reader) -> Chart {
 
 // Links each `unit:` line to the series that it names, and colors the parts.
 fn finish_series(take drafts: List<Draft>) -> List<Series> {
-  links = unit_links(drafts)
+  links = unit_links.find(drafts)
   var schemes = Schemes(links)
   for at, draft in drafts { schemes.for_series(at).add_written(draft.parts) }
 
@@ -56,32 +56,4 @@ fn finish_series(take drafts: List<Draft>) -> List<Series> {
   }
 
   all
-}
-
-// For each series, the one whose unit it takes, if it has a `unit:` line.
-fn unit_links(drafts: [Draft]) -> List<SameAs?> {
-  var by_heading = Map<Text, List<Size>>()
-  for at, draft in drafts { by_heading.get_or_insert(name_key(draft.name), []).push(at) }
-
-  var links: List<SameAs?> = List.filled(drafts.size, none)
-  for at, draft in drafts {
-    UnitLine { line, heading } = draft.unit_line else continue
-    matches = by_heading.get(name_key(heading))
-      else fail Mistake { line, message: "no series has the heading `{heading}`" }
-
-    [named] = matches
-      else fail Mistake { line, message: "more than one series has the heading `{heading}`" }
-
-    if named == at {
-      fail Mistake { line, message: "a series can't take its own unit" }
-    }
-
-    if drafts[named].unit_line is not none {
-      fail Mistake { line, message: "`{heading}` has a `unit:` too: name a series that has none" }
-    }
-
-    links[at] = SameAs { line, series: named }
-  }
-
-  links
 }
