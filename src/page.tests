@@ -1,17 +1,12 @@
 import unicode
 import ./chart_file
-import ./samples { homes, house, split_homes, split_wine, two_wines, years }
+import ./pictures { attributes, house_cut, key_text, paint_in, picture, sections_of, small_text }
+import ./samples { homes, house, split_homes, split_wedges, split_wine, two_wines, wedges, years }
 
-const wedges = "series: Wedges\nsize: 40\nlines: 1\ncolor: #123\noutline: 0,0 1,0 1,1\n"
-
-fn picture(text: Str) -> Text { draw(chart_file.parse(text)) }
-
-// The values of an attribute, on each line of the SVG that has `marker` in it.
-fn attributes(drawn: Str, marker: Str, name: Str) -> List<Text> {
-  drawn.lines().filter(line => line.contains(marker)).map(line => {
-    rest = line.cut_text(" {name}=\"").1 else panic("the line has no {name}")
-    "{rest.cut('"').0}"
-  })
+// The narrowest page that leaves its icons this much room, beside a row with this value and no
+// label.
+pub fn page_width(value: Str, room: Int) -> Int {
+  2 * margin + Font.small.width(value) + label_gap + room
 }
 
 test "a quarter of a wedge is cut at half its width" {
@@ -198,9 +193,8 @@ test "every number stays in one piece, on the narrowest page that holds it" {
   for _ in 0..each(0..35) { value *= 10 }
 
   size = each(1, 40)
-  width = 2 * margin + Font.small.width(amounts.format(value)) + label_gap + size
   chart = chart_file.parse("""
-    width: {width}
+    width: {page_width(amounts.format(value), room: size)}
     series:
     size: {size}
     block: 1
@@ -213,34 +207,6 @@ test "every number stays in one piece, on the narrowest page that holds it" {
   for number in [value] + key_amounts(panels.arrange(chart.series[0], size)) {
     expect words.has(amounts.format(number))
   }
-}
-
-// Each icon's colors, from the one on top to the one underneath. Each that's cut is followed by how
-// far it reaches, which is its window's `side`.
-fn paint_in(drawn: Str, side: Str) -> List<Text> {
-  var found = List<Text>()
-  for group in drawn.replace("\n  ", " ").replace("\n</g>", "").lines() {
-    lines = group.replace("> <", ">\n<")
-    colors = attributes(lines, "<use ", "fill")
-    if colors.is_empty() { continue }
-
-    var paint = colors[0]
-    for at, reach in attributes(lines, "<clipPath", side) {
-      paint = "{colors[at + 1]} to {reach}, {paint}"
-    }
-
-    found.push(paint)
-  }
-
-  found
-}
-
-// How far across a house is cut to show this share of its ink.
-fn house_cut(share: F64) -> Text {
-  chart_file.parse(split_homes).series[0].icon
-    .window(share).width
-    .to_fixed(6)
-    .without_trailing_zeros()
 }
 
 test "the parts color the icons in order, and divide those where they meet" {
@@ -258,9 +224,6 @@ test "an icon that fills upward is divided across" {
   expect paint_in(picture(split_wine), "height")[..2] == ["#1f6f8b to 16, #C8452D", "#C8452D"]
 }
 
-const split_wedges =
-  "series:\nsize: 40\nlines: 1\noutline: 0,0 1,0 1,1\npart: #100 a\npart: #200 b\npart: #300 c\n"
-
 test "parts can meet in the partial icon, whose missing piece stays gray" {
   expect paint_in(picture("{split_wedges}Leeds = 901 + 3 + 21"), "width")[9]
     == "#100 to 4, #200 to 8, #300 to 20, #e3e1dc"
@@ -273,13 +236,6 @@ test "each cut in an icon has its own id" {
   ids = attributes(drawn, "<clipPath", "id")
   expect ids.size == 3 + 2 + 1 and Set.of(ids).size == ids.size  // The last is in the key.
   expect attributes(drawn, "clip-path", "clip-path") == ids.map(id => "url(#{id})")
-}
-
-// Each line of small text, which is a row's value or a line of its caption.
-fn small_text(drawn: Str) -> List<Text> {
-  drawn.lines()
-    .filter(line => line.contains(`font-size="12"`))
-    .map(line => { "{line.trim_suffix("</text>").cut('>').1 else ""}" })
 }
 
 test "a row's total is under its label, and its caption leaves out parts of 0" {
@@ -308,7 +264,7 @@ test "a caption is right under the last line of icons, however tall the label is
 
 // A chart whose icons have just this much room, beside a total of 2,000,000.
 fn with_room(room: Int, numbers: Str) -> Text {
-  width = 2 * margin + Font.small.width("2,000,000") + label_gap + room
+  width = page_width("2,000,000", room)
   "width: {width}\n{split_wedges.replace("size: 40", "size: 1\nblock: 1")}= {numbers}"
 }
 
@@ -341,9 +297,8 @@ const odd_names: List<Text> = [
 
 test "a colon parts any name from its number, and stays with the name however it wraps" {
   (name, room) = (each(odd_names), each(7..130))
-  width = 2 * margin + Font.small.width("9") + label_gap + room
   lines = small_text(picture("""
-    width: {width}
+    width: {page_width("9", room)}
     series:
     size: 1
     block: 1
@@ -371,14 +326,6 @@ test "a 0 isn't written, so it needs no room" {
   ) == ["0", "2,000,000"]
 }
 
-// The words of each entry in the key of a chart with one series.
-fn key_text(drawn: Str) -> List<Text> {
-  key = drawn.cut_text(`height="1" fill`).1 else panic("a key starts with a rule")
-  key.lines()
-    .filter(line => line.starts_with("<text"))
-    .map(line => { "{line.trim_suffix("</text>").cut('>').1 else ""}" })
-}
-
 test "the key has a gray unit and half, and then each part" {
   drawn = picture(split_homes)
   expect key_text(drawn) == ["= 100 homes", "= 50 homes", "Social", "Shared", "Market"]
@@ -400,7 +347,7 @@ test "the half of a divided icon stays in one piece, on the narrowest page that 
   // The total is one icon, so the half has a digit that no value has.
   size = 200
   drawn = picture("""
-    width: {2 * margin + Font.small.width(amounts.format(total)) + label_gap + size}
+    width: {page_width(amounts.format(total), room: size)}
     series:
     size: {size}
     block: 1
@@ -411,11 +358,6 @@ test "the half of a divided icon stays in one piece, on the narrowest page that 
     = {amounts.format(total / 2)} + {amounts.format(total / 2)}
     """)
   expect key_text(drawn).any(line => line.words().has(amounts.format(total / 2)))
-}
-
-// What's drawn for each series.
-fn sections_of(text: Str) -> List<Text> {
-  picture(text).split_text("<defs>").list()[1..].map(section => "{section}")
 }
 
 test "a series takes the unit of one below it, and its key has a half only if it needs one" {
@@ -470,7 +412,7 @@ test "a taken unit and its half stay in one piece, on the narrowest page that ho
   (short, size) = (min(value, amounts.one), 200)
   rest = "size: {size}\nblock: 1\nlines: 1\noutline: 0,0 1,0 1,1\n"
   [first, second] = sections_of("""
-    width: {2 * margin + Font.small.width(amounts.format(value)) + label_gap + size}
+    width: {page_width(amounts.format(value), room: size)}
     series:
     unit: same as a
     {rest}= {amounts.format(short)}

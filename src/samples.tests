@@ -74,3 +74,8 @@ pub fn with_parts(parts: [Str]) -> Text {
 pub fn headed(heading: Str, setting: Str = "") -> Text {
   "series: {heading}\n{setting}\noutline: 0,0 4,0 4,2 0,2\na = 1\n"
 }
+
+pub const wedges = "series: Wedges\nsize: 40\nlines: 1\ncolor: #123\noutline: 0,0 1,0 1,1\n"
+
+pub const split_wedges =
+  "series:\nsize: 40\nlines: 1\noutline: 0,0 1,0 1,1\npart: #100 a\npart: #200 b\npart: #300 c\n"
