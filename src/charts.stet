@@ -4,7 +4,7 @@ import sha256
 import unicode
 import ./amounts { Amount }
 import ./colors { Color }
-import ./grid { Measure }
+import ./grid { Grid, Measure, Pattern, Room }
 import ./icons { Icon }
 
 pub data Chart {
@@ -33,6 +33,19 @@ pub data Series {
   parts: List<Part> = [],
   same_as: SameAs? = none,
 } where every row in rows { row.parts.size == parts.size }
+
+pub fn Series.pattern(self) -> Pattern {
+  Pattern { icon_width: @icon.width, icon_height: @icon.height, block: @style.block }
+}
+
+pub fn Series.grid(self, room: Room) -> Grid {
+  pattern = @pattern()
+  Grid.within(room, pattern) else fail Mistake {
+    line: @line,
+    message: "a block of these icons is {pattern.block_width()} pixels wide, and doesn't fit: "
+      + "lower `size` or `block`, or raise `width`",
+  }
+}
 
 fn Series.without_line_numbers(self) -> Series {
   Series { ..self, line: 0, same_as: @same_as.map(link => SameAs { ..link, line: 0 }) }

@@ -1,7 +1,14 @@
 // Where a row's icons go: in blocks that are easy to count, wrapped onto lines of whole blocks.
 
+// The most that the chart file may give for `width`, `size`, `block` or `lines`.
+pub const max_measure = 10_000
+
 // A length in pixels or a number of things, as the chart file may set it.
-pub type Measure = Int where 1 <= it <= 10_000
+pub type Measure = Int where 1 <= it <= max_measure
+
+// The width that a page has left for icons, beside its labels. It's no wider than the widest page,
+// so a grid's width is a Measure too. It's 0 or less if the margins and labels take everything.
+pub type Room = Int where it <= max_measure
 
 // The top left corner of an icon, from that of its row.
 pub data Place { x: Int, y: Int }
@@ -34,8 +41,7 @@ pub type Grid {
   claim @pattern.width_of(@blocks_per_line) <= @width < @pattern.width_of(@blocks_per_line + 1)
 
 // Puts as many blocks on a line as fit in the width. Returns none if not even one does.
-pub fn Grid.within(width: Int, pattern: Pattern) -> Grid? {
-  require width <= 10_000
+pub fn Grid.within(width: Room, pattern: Pattern) -> Grid? {
   claim (result is none) == (width < pattern.width_of(1))
   claim if result is some(grid) { grid.width == width and grid.pattern == pattern }
 

@@ -3,10 +3,11 @@ import ./amounts { Amount }
 import ./canvas { Canvas, DrawnIcon }
 import ./charts { Chart, Mistake, Part, Row, Series, Style }
 import ./colors { Color }
-import ./grid { Place }
+import ./grid { Place, Room }
 import ./lettering { Font }
-import ./panels { Figure, Panel, Taken }
+import ./panels { Figure, Panel }
 import ./parts { Piece }
+import ./series_units { Taken, overflows, taken_by, unit_chosen_by }
 import ./svg { Stamp }
 import ./units { Unit }
 
@@ -68,7 +69,7 @@ fn lay_out(chart: Chart) -> Page {
     y: margin,
   }
 
-  taken = taken_units(chart, page.right - page.icons_left())
+  taken = series_units.taken_units(chart, page.right - page.icons_left())
   picture = chart.fingerprint()
   page.add_paragraph(chart.title, :title)
   for index, series in chart.series {
@@ -93,67 +94,19 @@ fn lay_out(chart: Chart) -> Page {
   page
 }
 
-// The unit that each series takes from another, if it does. Each is chosen just once, however many
-// series name it.
-fn taken_units(chart: Chart, room: Int) -> List<Taken?> {
-  require room <= 10_000
-  claim if fails {
-    any series in chart.series { room < panels.pattern_of(series).width_of(1) }
-  }
-
-  claim if succeeds {
-    result.size == chart.series.size and every at, series in chart.series {
-      result[at] == taken_by(series, chart, room)
-        and (result[at] is none) == (series.same_as is none)
-    }
-  }
-
-  var chosen = Map<Size, Unit>(), taken = List<Taken?>()
-  for index, series in chart.series {
-    invariant every at, unit in chosen {
-      at < chart.series.size and panels.unit_chosen_by(chart.series[at], room) == unit
-    }
-
-    invariant taken.size == index and every at in 0..index {
-      taken[at] == taken_by(chart.series[at], chart, room)
-        and (taken[at] is none) == (chart.series[at].same_as is none)
-    }
-
-    link = series.same_as else {
-      taken.push(none)
-      continue
-    }
-
-    named = chart.series[link.series]
-    unit = chosen.get_or_insert_by(
-      link.series,
-      () => panels.own_unit(named, panels.grid_of(named, room)),
-    )
-    taken.push(Taken { unit, line: link.line })
-  }
-
-  taken
-}
-
-spec fn taken_by(series: Series, chart: Chart, room: Int) -> Taken? {
-  link = try series.same_as
-  named = try chart.series.get(link.series)
-  Taken { unit: try panels.unit_chosen_by(named, room), line: link.line }
-}
-
 // The room beside the labels holds a block of the series' icons, each number that's under them,
 // and its rows at any unit that it takes.
-spec fn fits(series: Series, room: Int, taken: Taken?) -> Bool {
-  panels.pattern_of(series).width_of(1) <= room
+spec fn fits(series: Series, room: Room, taken: Taken?) -> Bool {
+  series.pattern().width_of(1) <= room
     and part_numbers_fit(series, room)
-    and not (taken is some(other) and panels.overflows(series, room, other.unit))
+    and not (taken is some(other) and overflows(series, room, other.unit))
 }
 
-spec fn has_unit(panel: Panel, series: Series, room: Int, taken: Taken?) -> Bool {
+spec fn has_unit(panel: Panel, series: Series, room: Room, taken: Taken?) -> Bool {
   if taken is some(other) {
     panel.unit == other.unit
   } else {
-    units.is_round(panel.unit) and panels.unit_chosen_by(series, room) == panel.unit
+    units.is_round(panel.unit) and unit_chosen_by(series, room) == panel.unit
   }
 }
 

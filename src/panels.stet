@@ -1,9 +1,10 @@
 // Turns a series into rows of placed icons.
 import ./amounts { Amount }
-import ./charts { Mistake, Series }
-import ./grid { Grid, Measure, Pattern, Place, icons_keep_to_their_lines, icons_never_touch }
+import ./charts { Series }
+import ./grid { Grid, Measure, Place, Room, icons_keep_to_their_lines, icons_never_touch }
 import ./icons { Icon }
 import ./parts { Piece, Supply }
+import ./series_units { Taken, overflows, unit_chosen_by }
 import ./units { Unit }
 
 // One icon, and how much it stands for. It's whole if that's the unit. In a series with parts, it
@@ -13,14 +14,10 @@ pub data Figure { place: Place, amount: Amount, pieces: List<Piece> }
 // `rows` has the figures for each of the series' rows.
 pub data Panel { grid: Grid, unit: Unit, rows: List<List<Figure>>, part_count: Size }
 
-// A unit that a series takes from another, and the line of the chart file that asks for it.
-pub data Taken { unit: Unit, line: Int }
-
 // Lays out a series whose icons have `width` pixels of the page.
-pub fn arrange(series: Series, width: Int, taken: Taken? = none) -> Panel {
-  require width <= 10_000
+pub fn arrange(series: Series, width: Room, taken: Taken? = none) -> Panel {
   claim fails
-    == (width < pattern_of(series).width_of(1)
+    == (width < series.pattern().width_of(1)
       or (taken is some(other) and overflows(series, width, other.unit)))
   claim if succeeds {
     (if taken is some(other) { result.unit == other.unit } else { units.is_round(result.unit) })
@@ -83,10 +80,8 @@ pub fn arrange(series: Series, width: Int, taken: Taken? = none) -> Panel {
     }
   }
 
-  grid = grid_of(series, width)
-  if taken is some(other) { check_rows_fit(series, grid, other) }
-
-  unit = taken?.unit else own_unit(series, grid)
+  grid = series.grid(width)
+  unit = series_units.unit_of(series, grid, taken)
   Panel {
     grid,
     unit,
@@ -95,57 +90,9 @@ pub fn arrange(series: Series, width: Int, taken: Taken? = none) -> Panel {
   }
 }
 
-pub fn grid_of(series: Series, width: Int) -> Grid {
-  require width <= 10_000
-
-  pattern = pattern_of(series)
-  Grid.within(width, pattern) else fail Mistake {
-    line: series.line,
-    message: "a block of these icons is {pattern.block_width()} pixels wide, and doesn't fit: "
-      + "lower `size` or `block`, or raise `width`",
-  }
-}
-
-// The most icons that a row may have.
-fn capacity_of(series: Series, grid: Grid) -> Int { series.style.lines * grid.icons_per_line() }
-
-pub fn own_unit(series: Series, grid: Grid) -> Unit {
-  units.choose(series.rows.map(row => row.value), capacity_of(series, grid))
-}
-
-// The unit that a series gets if it takes no other's. It has none if not even a block fits.
-// Only claims call this. As a `spec fn`, it would need a proof that choosing a unit can't panic.
-pub fn unit_chosen_by(series: Series, width: Int) -> Unit? {
-  if width > 10_000 { return none }
-  own_unit(series, try Grid.within(width, pattern_of(series)))
-}
-
-// A taken unit was chosen for other rows, so it may be too small for these.
-fn check_rows_fit(series: Series, grid: Grid, taken: Taken) {
-  largest = series.rows.map(row => row.value).max() else 0
-  if not units.fits(largest, taken.unit, capacity_of(series, grid)) {
-    fail Mistake {
-      line: taken.line,
-      message: "at {amounts.format(taken.unit)} to an icon, {amounts.format(largest)} "
-        + "doesn't fit on {series.style.lines.with_noun("line", "lines")}: "
-        + "raise `lines`, or let the other series take this one's unit",
-    }
-  }
-}
-
-// At this unit, some row needs more icons than its lines hold.
-pub spec fn overflows(series: Series, width: Int, unit: Int) -> Bool {
-  width <= 10_000
-    and Grid.within(width, pattern_of(series)) is some(grid)
-    and any row in series.rows {
-      row.value > unit * (series.style.lines * grid.icons_per_line())
-    }
-}
-
 // Splitting a series' rows changes neither its unit, nor any icon's place or amount.
-pub proof fn parts_change_only_colors(split: Series, plain: Series, width: Int, taken: Taken?) {
-  require width <= 10_000
-  require pattern_of(split) == pattern_of(plain) and split.style.lines == plain.style.lines
+pub proof fn parts_change_only_colors(split: Series, plain: Series, width: Room, taken: Taken?) {
+  require split.pattern() == plain.pattern() and split.style.lines == plain.style.lines
   require split.rows.map(row => row.value) == plain.rows.map(row => row.value)
   claim if arrange(plain, width, taken) returns before
       and arrange(split, width, taken) returns after {
@@ -158,14 +105,6 @@ pub proof fn parts_change_only_colors(split: Series, plain: Series, width: Int, 
 spec fn are_alike(row: [Figure], other: [Figure]) -> Bool {
   row.size == other.size and every at, figure in row {
     figure.place == other[at].place and figure.amount == other[at].amount
-  }
-}
-
-pub fn pattern_of(series: Series) -> Pattern {
-  Pattern {
-    icon_width: series.icon.width,
-    icon_height: series.icon.height,
-    block: series.style.block,
   }
 }
 

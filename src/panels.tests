@@ -1,4 +1,5 @@
 import ./chart_file
+import ./charts { Mistake }
 
 // Square icons of 32 pixels, of which a block is 180 wide and two blocks are 380.
 fn squares(rows: Str) -> Series {

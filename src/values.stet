@@ -47,7 +47,7 @@ fn Value.amount(self) -> Amount {
 }
 
 pub fn Value.measure(self) -> Measure {
-  mistake = @mistake("expected a whole number from 1 to 10000")
+  mistake = @mistake("expected a whole number from 1 to {grid.max_measure}")
   amount = amounts.parse(@text) catch _ { fail mistake }
   if amount % amounts.one != 0 { fail mistake }
   Measure.of(Int(amount / amounts.one)) else fail mistake
