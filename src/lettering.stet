@@ -2,6 +2,7 @@
 // Helvetica and Arial, rounded up. Outside ASCII they're a guess, which a few wide letters exceed.
 import unicode
 import unicode/wrapping
+import ./amounts { Amount }
 
 pub table Font | size: Int | line_height: Int | is_bold: Bool | color: Str {
   title        | 28        | 34               | true          | "#22201d"
@@ -14,10 +15,13 @@ pub table Font | size: Int | line_height: Int | is_bold: Bool | color: Str {
 pub fn Font.width(self, text: Str) -> Int {
   claim result >= 0
 
-  thousandths = unicode.graphemes(text).list().sum(letter => advance(letter))
+  thousandths = letters_of(text).sum(letter => advance(letter))
   percent = if @is_bold { 110 } else { 100 }
   (thousandths * @size * percent).ceil_div(100_000)
 }
+
+// The width of a row's value, or of a part's number.
+pub fn number_width(number: Amount) -> Int { Font.small.width(amounts.format(number)) }
 
 // A letter's width, in thousandths of the font's size.
 fn advance(letter: Str) -> Int {
@@ -34,8 +38,8 @@ fn advance(letter: Str) -> Int {
   }
 }
 
-// Text that's been broken into lines. Only a line of a single letter, with any colon that's kept
-// with it, can be wider than `width`.
+// Text that's been broken into lines. Only a line that can't be broken at all, such as a single
+// letter, can be wider than `width`.
 pub type Paragraph {
   pub readonly text: ProofOnly<Text>,
   pub readonly font: Font,
@@ -43,8 +47,16 @@ pub type Paragraph {
   pub readonly width: Int,
 }
 
-// With `keeps_colons`, a word is never broken just before a colon that ends it.
-pub fn Font.paragraph(self, text: Str, room: Int, keeps_colons: Bool = false) -> Paragraph {
+pub fn Paragraph.height(self) -> Int { @lines.size * @font.line_height }
+
+// Breaks text into lines at its spaces. A word that's too long for a line is broken too, between
+// any of the pieces that `split` gives.
+pub fn Font.paragraph(
+  self,
+  text: Str,
+  room: Int,
+  split: fn(Str) -> List<Str> = letters_of,
+) -> Paragraph {
   claim result.text == text and result.width == min(@width(text), room)
 
   width = @width(text)
@@ -53,33 +65,22 @@ pub fn Font.paragraph(self, text: Str, room: Int, keeps_colons: Bool = false) ->
   } else if width <= room {
     [text]
   } else {
-    @wrap(text, room, keeps_colons)
+    wrapping
+      .at_spaces(text, F64(room), word => F64(@width(word)))
+      .flat_map(line => @fill_lines(split(line), room))
   }
 
   Paragraph { text: proof_only(text), font: self, lines, width: min(width, room) }
 }
 
-pub fn Paragraph.height(self) -> Int { @lines.size * @font.line_height }
+pub fn letters_of(text: Str) -> List<Str> { unicode.graphemes(text).list() }
 
-// Breaks text into lines at its spaces, and inside any word that's too long for a line.
-fn Font.wrap(self, text: Str, room: Int, keeps_colons: Bool) -> List<Text> {
-  wrapping
-    .at_spaces(text, F64(room), word => F64(@width(word)))
-    .flat_map(line => @break_anywhere(line, room, keeps_colons))
-}
-
-fn Font.break_anywhere(self, text: Str, room: Int, keeps_colons: Bool) -> List<Text> {
-  var letters = unicode.graphemes(text).list()
-  if keeps_colons and letters is [.., before, ":"] {
-    ending = text.last_bytes(before.size + 1)
-    letters.truncate(letters.size - 2)
-    letters.push(ending)
-  }
-
+// Puts as many pieces on each line as fit, and at least one.
+fn Font.fill_lines(self, pieces: [Str], room: Int) -> List<Text> {
   var lines = List<Text>(), line = ""
-  for letter in letters {
-    if not line.is_empty() and @width(line + letter) > room { lines.push(replace(edit line, "")) }
-    line.add(letter)
+  for piece in pieces {
+    if not line.is_empty() and @width(line + piece) > room { lines.push(replace(edit line, "")) }
+    line.add(piece)
   }
 
   lines + [line]

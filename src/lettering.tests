@@ -17,11 +17,6 @@ test "text wraps at spaces where it can" {
   expect Font.label.paragraph("0123456789", 40).lines == ["01234", "56789"]
 }
 
-test "a word is broken before the colon that ends it, unless colons are kept" {
-  expect Font.label.paragraph("01234: 5", 40).lines == ["01234", ":", "5"]
-  expect Font.label.paragraph("01234: 5", 40, keeps_colons: true).lines == ["0123", "4:", "5"]
-}
-
 test "wrapped text fits, and loses no letter" (words: List<Text>, spare: u8) {
   text = words.join(" ")
   room = 40 + Int(spare)

@@ -1,10 +1,11 @@
 // Lays a chart out on its page, from top to bottom.
 import ./amounts { Amount }
 import ./canvas { Canvas, DrawnIcon }
-import ./charts { Chart, Mistake, Part, Row, Series, Style }
+import ./captions { caption_of, check_part_numbers, part_numbers_fit }
+import ./charts { Chart, Part, Row, Series, Style }
 import ./colors { Color }
 import ./grid { Place, Room }
-import ./lettering { Font }
+import ./lettering { Font, number_width }
 import ./panels { Figure, Panel }
 import ./parts { Piece }
 import ./series_units { Taken, overflows, taken_by, unit_chosen_by }
@@ -110,12 +111,6 @@ spec fn has_unit(panel: Panel, series: Series, room: Room, taken: Taken?) -> Boo
   }
 }
 
-spec fn part_numbers_fit(series: Series, room: Int) -> Bool {
-  every row in series.rows {
-    every number in row.parts { number == 0 or number_width(number) <= room }
-  }
-}
-
 // The icons that a page should have, in order. The first series has stamp 1, and so on.
 spec fn icons_of_page(arranged: [Panel]) -> [DrawnIcon] {
   last = arranged.last() else return []
@@ -170,8 +165,6 @@ fn label_width(chart: Chart) -> Int {
 
   width
 }
-
-fn number_width(number: Amount) -> Int { Font.small.width(amounts.format(number)) }
 
 // `right` is where the right margin starts, and `y` is the bottom of what's been drawn.
 type Page {
@@ -229,32 +222,6 @@ fn Page.add_series(edit self, series: Series, taken: Taken?, picture: Int, numbe
 
   @add_key(panel, series.style, stamp)
   @panels = proof_only(@panels + [panel])
-}
-
-// A caption can wrap anywhere but in a number.
-fn check_part_numbers(series: Series, room: Int) {
-  claim succeeds == part_numbers_fit(series, room)
-
-  for row in series.rows {
-    for number in row.parts {
-      if number > 0 and number_width(number) > room {
-        fail Mistake {
-          line: series.line,
-          message: "{amounts.format(number)} is too wide to write under these icons: raise `width`",
-        }
-      }
-    }
-  }
-}
-
-// The text under a row's icons, as in "Social: 630 · Market: 1,685". It leaves out any part of 0.
-fn caption_of(row: Row, parts: [Part]) -> Text {
-  var entries = List<Text>()
-  for at, number in row.parts {
-    if number > 0 { entries.push("{parts[at].name}: {amounts.format(number)}") }
-  }
-
-  entries.join(" · ")
 }
 
 // The label and value go beside the first line of icons. Returns the bottom of the last line.
@@ -324,7 +291,7 @@ fn Page.add_caption(edit self, caption: Str, icons_bottom: Int) {
 
   if caption.is_empty() { return }
 
-  paragraph = Font.small.paragraph(caption, @right - @icons_left(), keeps_colons: true)
+  paragraph = captions.wrap(caption, @right - @icons_left())
   top = icons_bottom + caption_gap
   @canvas.add_text(paragraph, Place { x: @icons_left(), y: top })
   @y = max(@y, top + paragraph.height())
