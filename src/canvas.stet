@@ -8,6 +8,9 @@ import ./parts { Piece }
 import ./svg { Layer, Stamp }
 import ./units { Unit }
 
+// The blank border on every side of the page, in pixels.
+pub const margin = 32
+
 // The rectangle that an icon, a paragraph or a rule takes up.
 pub spec data Area { left: Int, top: Int, right: Int, bottom: Int }
 
@@ -40,6 +43,9 @@ pub type Canvas {
   }
 
 pub fn Canvas.new(width: Measure) -> Canvas { Canvas { width } }
+
+// Where the right margin starts.
+pub fn Canvas.right_margin(self) -> Int { @width - margin }
 
 spec fn Canvas.has_room_for(self, area: Area) -> Bool {
   0 <= area.left

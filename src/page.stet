@@ -1,28 +1,22 @@
 // Lays a chart out on its page, from top to bottom.
-import ./amounts { Amount }
-import ./canvas { Canvas, DrawnIcon }
+import ./amounts
+import ./bands { Band }
+import ./canvas { Canvas, DrawnIcon, margin }
 import ./captions { caption_of, check_part_numbers, part_numbers_fit }
-import ./charts { Chart, Part, Row, Series, Style }
-import ./colors { Color }
+import ./charts { Chart, Row, Series }
 import ./grid { Place, Room }
+import ./keys { icons_of_key }
 import ./lettering { Font, number_width }
 import ./panels { Figure, Panel }
-import ./parts { Piece }
 import ./series_units { Taken, overflows, taken_by, unit_chosen_by }
 import ./svg { Stamp }
 import ./units { Unit }
 
 // These are in pixels.
-const margin = 32
-const label_gap = 20
-const row_padding = 10
-const rule_gap = 14
-const section_gap = 36
-const caption_gap = 4  // between a row's icons and the text of its parts
-const key_gap = 8      // between a key's icon and its words
-
-// In a series with parts, the key's unit belongs to none of them.
-const unit_color: Color = "#55524d"
+const section_gap = 36  // between the title, each series and the note
+const label_gap = 20    // between the labels' column and the icons
+const row_padding = 10  // how much further apart rows are than the lines of one row
+const caption_gap = 4   // between a row's icons and the text of its parts
 
 // Returns the SVG file.
 pub fn draw(chart: Chart) -> Text {
@@ -125,31 +119,6 @@ spec fn icons_of_row(row: [Figure], stamp: Int, unit: Int) -> [DrawnIcon] {
   row.map(figure => DrawnIcon { stamp, amount: figure.amount, unit, pieces: figure.pieces })
 }
 
-// The unit's icons, and then a whole one for each part.
-spec fn icons_of_key(panel: Panel, stamp: Int) -> [DrawnIcon] {
-  icons_of_unit(panel, stamp) + range_list(0, panel.part_count).map(part => DrawnIcon {
-    stamp,
-    amount: panel.unit,
-    unit: panel.unit,
-    pieces: [Piece { part, amount: panel.unit }],
-  })
-}
-
-// A whole icon, and then exactly half of one if any figure is partial or divided, and the unit can
-// be halved.
-spec fn icons_of_unit(panel: Panel, stamp: Int) -> [DrawnIcon] {
-  whole = DrawnIcon { stamp, amount: panel.unit, unit: panel.unit, pieces: [] }
-  has_cut = any row in panel.rows {
-    any figure in row { figure.amount < panel.unit or figure.pieces.size > 1 }
-  }
-
-  if has_cut and panel.unit % 2 == 0 {
-    [whole, DrawnIcon { ..whole, amount: panel.unit / 2 }]
-  } else {
-    [whole]
-  }
-}
-
 // All series share one column of labels, so that their icons line up. A label wraps if it needs
 // over a fifth of the page, but a value never does.
 fn label_width(chart: Chart) -> Int {
@@ -202,7 +171,7 @@ fn Page.add_series(edit self, series: Series, taken: Taken?, picture: Int, numbe
 
   panel = panels.arrange(series, @right - @icons_left(), taken)
   check_part_numbers(series, @right - @icons_left())
-  color = if series.parts.is_empty() { series.style.color } else { unit_color }
+  color = if series.parts.is_empty() { series.style.color } else { keys.unit_color }
   stamp = Stamp { picture, number, icon: series.icon, color, parts: series.parts }
 
   @canvas.define(stamp)
@@ -220,7 +189,7 @@ fn Page.add_series(edit self, series: Series, taken: Taken?, picture: Int, numbe
     @add_caption(caption_of(row, series.parts), icons_bottom)
   }
 
-  @add_key(panel, series.style, stamp)
+  @y = keys.draw(edit @canvas, panel, series.style, stamp, start: @y)
   @panels = proof_only(@panels + [panel])
 }
 
@@ -296,110 +265,3 @@ fn Page.add_caption(edit self, caption: Str, icons_bottom: Int) {
   @canvas.add_text(paragraph, Place { x: @icons_left(), y: top })
   @y = max(@y, top + paragraph.height())
 }
-
-// The key's entries go side by side if there's room, and otherwise one below the other.
-fn Page.add_key(edit self, panel: Panel, style: Style, stamp: Stamp) {
-  proved require margin + stamp.icon.width <= @right
-  proved require stamp.parts.size == panel.part_count
-  claim @label_width == old @label_width and @right == old @right
-  claim @canvas.icons == old @canvas.icons + icons_of_key(panel, stamp.number)
-
-  // Each of those icons has words that say how much it stands for, or else its part's name.
-  spec first = old @canvas.texts.size
-  spec unit_icons = icons_of_unit(panel, stamp.number)
-  claim @canvas.texts.size == first + unit_icons.size + stamp.parts.size
-  claim every at, icon in unit_icons { says_amount(@canvas.texts[first + at], icon.amount) }
-  claim every at, part in stamp.parts { @canvas.texts[first + unit_icons.size + at] == part.name }
-
-  @y += rule_gap
-  @canvas.add_rule(margin, @right, @y)
-  @y += rule_gap
-
-  var left = margin, top = @y
-  entries = key_entries(panel, style, stamp.parts)
-  for index, entry in entries {
-    invariant @canvas.texts.size == first + index
-      and every at in 0..index { @canvas.texts[first + at] == entries[at].words }
-
-    invariant left >= margin and margin <= top <= @y
-
-    // What's been drawn is above this entry or to its left.
-    invariant every area in @canvas.areas {
-      area.bottom <= top or (left > margin and area.right <= left)
-    }
-
-    width = stamp.icon.width + key_gap + Font.label.width(entry.words)
-    if left > margin and left + width > @right {
-      left = margin
-      top = @y + key_gap
-    }
-
-    words_left = left + stamp.icon.width + key_gap
-    paragraph = Font.label.paragraph(entry.words, @key_room(words_left, entry))
-    band = Band { top, text_height: paragraph.height(), icon_height: stamp.icon.height }
-    @canvas.add_icon(stamp, entry.amount, panel.unit, entry.pieces, Place {
-      x: left,
-      y: band.icon_top(),
-    })
-
-    @canvas.add_text(paragraph, Place { x: words_left, y: band.text_top() })
-    @y = max(@y, band.bottom())
-    left += width + section_gap
-  }
-}
-
-// The room for a key's words. Their number is never broken, so it may run into the margin. That's
-// always enough, since the labels' column holds a value that's at most one digit and a point or a
-// comma shorter. That goes for a taken unit too, as all series share the column.
-fn Page.key_room(self, left: Int, entry: KeyEntry) -> Int {
-  claim left + result <= @canvas.width
-
-  room = max(@right - left, entry.number_width)
-  if left + room > @canvas.width { panic("the key's number fits beside its icon") }
-  room
-}
-
-// An icon in the key, and its words. A part's has a name and no number.
-data KeyEntry { amount: Amount, pieces: List<Piece> = [], words: Text, number_width: Int = 0 }
-
-fn key_entries(panel: Panel, style: Style, parts: [Part]) -> List<KeyEntry> {
-  for_unit = key_amounts(panel).map(amount => KeyEntry {
-    amount,
-    words: key_words(amount, style),
-    number_width: Font.label.width(amounts.format(amount)),
-  })
-
-  for_unit + List.filled_by(parts.size, part => KeyEntry {
-    amount: panel.unit,
-    pieces: [Piece { part, amount: panel.unit }],
-    words: parts[part].name,
-  })
-}
-
-// If a series has partial or divided icons, its key shows a half too, since half the ink isn't
-// always half the way across.
-fn key_amounts(panel: Panel) -> List<Amount> {
-  has_cut =
-    panel.rows.any(row => row.any(figure => figure.amount < panel.unit or figure.pieces.size > 1))
-  if has_cut and panel.unit % 2 == 0 { [panel.unit, panel.unit / 2] } else { [panel.unit] }
-}
-
-// The words start with an equals sign, and the next of them is the amount.
-spec fn says_amount(words: [u8], amount: Int) -> Bool {
-  words.starts_with("= ") and amounts.amount_of(words[2..].cut(' ').0) == amount
-}
-
-fn key_words(amount: Amount, style: Style) -> Text {
-  claim says_amount(result, amount)
-
-  noun = if amount == amounts.one { style.singular else style.counts } else { style.counts }
-  "= {amounts.format(amount)} {noun}".trim_end()
-}
-
-// Text beside an icon, with the shorter centered on the taller.
-data Band { top: Int, text_height: Int, icon_height: Int }
-
-fn Band.height(self) -> Int { max(@text_height, @icon_height) }
-fn Band.bottom(self) -> Int { @top + @height() }
-fn Band.text_top(self) -> Int { @top + (@height() - @text_height) / 2 }
-fn Band.icon_top(self) -> Int { @top + (@height() - @icon_height) / 2 }
