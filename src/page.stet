@@ -1,4 +1,4 @@
-// Lays a chart out on its page, from top to bottom.
+// Lays a chart out on its page, from top to bottom: the title, each series and the note.
 import ./amounts
 import ./bands { Band }
 import ./canvas { Canvas, DrawnIcon, margin }
@@ -57,14 +57,8 @@ fn lay_out(chart: Chart) -> Page {
   // Each of their figures is drawn once, and there are no other icons but those in the keys.
   claim if succeeds { result.canvas.icons == icons_of_page(result.panels) }
 
-  var page = Page {
-    canvas: Canvas(chart.width),
-    label_width: label_width(chart),
-    right: chart.width - margin,
-    y: margin,
-  }
-
-  taken = series_units.taken_units(chart, page.right - page.icons_left())
+  var page = Page { canvas: Canvas(chart.width), label_width: label_width(chart), y: margin }
+  taken = series_units.taken_units(chart, page.room())
   picture = chart.fingerprint()
   page.add_paragraph(chart.title, :title)
   for index, series in chart.series {
@@ -89,36 +83,6 @@ fn lay_out(chart: Chart) -> Page {
   page
 }
 
-// The room beside the labels holds a block of the series' icons, each number that's under them,
-// and its rows at any unit that it takes.
-spec fn fits(series: Series, room: Room, taken: Taken?) -> Bool {
-  series.pattern().width_of(1) <= room
-    and part_numbers_fit(series, room)
-    and not (taken is some(other) and overflows(series, room, other.unit))
-}
-
-spec fn has_unit(panel: Panel, series: Series, room: Room, taken: Taken?) -> Bool {
-  if taken is some(other) {
-    panel.unit == other.unit
-  } else {
-    units.is_round(panel.unit) and unit_chosen_by(series, room) == panel.unit
-  }
-}
-
-// The icons that a page should have, in order. The first series has stamp 1, and so on.
-spec fn icons_of_page(arranged: [Panel]) -> [DrawnIcon] {
-  last = arranged.last() else return []
-  icons_of_page(arranged[..arranged.size - 1]) + icons_of_series(last, stamp: arranged.size)
-}
-
-spec fn icons_of_series(panel: Panel, stamp: Int) -> [DrawnIcon] {
-  panel.rows.flat_map(row => icons_of_row(row, stamp, panel.unit)) + icons_of_key(panel, stamp)
-}
-
-spec fn icons_of_row(row: [Figure], stamp: Int, unit: Int) -> [DrawnIcon] {
-  row.map(figure => DrawnIcon { stamp, amount: figure.amount, unit, pieces: figure.pieces })
-}
-
 // All series share one column of labels, so that their icons line up. A label wraps if it needs
 // over a fifth of the page, but a value never does.
 fn label_width(chart: Chart) -> Int {
@@ -135,33 +99,35 @@ fn label_width(chart: Chart) -> Int {
   width
 }
 
-// `right` is where the right margin starts, and `y` is the bottom of what's been drawn.
+// `y` is the bottom of what's been drawn.
 type Page {
   canvas: Canvas,
   label_width: Int,
-  right: Int,
   y: Int,
   panels: ProofOnly<List<Panel>> = proof_only([]),  // one for each series that's been drawn
 }
-  claim @label_width >= 0 and @right == @canvas.width - margin and @y >= margin
+  claim @label_width >= 0 and @y >= margin
   claim every area in @canvas.areas { area.bottom <= @y }
 
 fn Page.icons_left(self) -> Int { margin + @label_width + label_gap }
+
+// The width that every series has for its icons and captions.
+fn Page.room(self) -> Room { @canvas.right_margin() - @icons_left() }
 
 fn Page.start_section(edit self) {
   if not @canvas.is_blank() { @y += section_gap }
 }
 
 fn Page.add_paragraph(edit self, text: Str, font: Font) {
-  paragraph = font.paragraph(text, @right - margin)
+  paragraph = font.paragraph(text, @canvas.right_margin() - margin)
   @canvas.add_text(paragraph, Place { x: margin, y: @y })
   @y += paragraph.height()
 }
 
 fn Page.add_series(edit self, series: Series, taken: Taken?, picture: Int, number: Int) {
-  spec room = old (@right - @icons_left())
+  spec room = old @room()
   claim fails == not fits(series, room, taken)
-  claim @label_width == old @label_width and @right == old @right
+  claim @label_width == old @label_width and @canvas.width == old @canvas.width
   claim if succeeds {
     panels.arrange(series, room, taken) returns arranged
       and identical(@panels, old @panels + [arranged])
@@ -169,8 +135,8 @@ fn Page.add_series(edit self, series: Series, taken: Taken?, picture: Int, numbe
       and @canvas.icons == old @canvas.icons + icons_of_series(arranged, number)
   }
 
-  panel = panels.arrange(series, @right - @icons_left(), taken)
-  check_part_numbers(series, @right - @icons_left())
+  panel = panels.arrange(series, @room(), taken)
+  check_part_numbers(series, @room())
   color = if series.parts.is_empty() { series.style.color } else { keys.unit_color }
   stamp = Stamp { picture, number, icon: series.icon, color, parts: series.parts }
 
@@ -196,9 +162,9 @@ fn Page.add_series(edit self, series: Series, taken: Taken?, picture: Int, numbe
 // The label and value go beside the first line of icons. Returns the bottom of the last line.
 fn Page.add_row(edit self, row: Row, figures: [Figure], unit: Unit, stamp: Stamp) -> Int {
   proved require panels.shows(figures, row.value, unit)
-  proved require @icons_left() <= @right
-  proved require panels.are_placed_apart(figures, stamp.icon, @right - @icons_left())
-  claim @label_width == old @label_width and @right == old @right
+  proved require @room() >= 0
+  proved require panels.are_placed_apart(figures, stamp.icon, @room())
+  claim @label_width == old @label_width and @canvas.width == old @canvas.width
   claim @canvas.icons == old @canvas.icons + icons_of_row(figures, stamp.number, unit)
 
   // Its words are its label, and then its value.
@@ -245,23 +211,55 @@ fn Page.add_row(edit self, row: Row, figures: [Figure], unit: Unit, stamp: Stamp
   icons_bottom
 }
 
-// Below `bottom`, nothing has been drawn to the right of the labels.
-spec fn Page.is_free_under_icons(self, bottom: Int) -> Bool {
-  bottom >= 0
-    and every area in @canvas.areas { area.bottom <= bottom or area.right <= @icons_left() }
-}
-
 // A caption goes right under its row's icons, even if the label reaches further down.
 fn Page.add_caption(edit self, caption: Str, icons_bottom: Int) {
   proved require @is_free_under_icons(icons_bottom)
-  claim @label_width == old @label_width and @right == old @right
+  claim @label_width == old @label_width and @canvas.width == old @canvas.width
   claim @canvas.icons == old @canvas.icons
   claim if not caption.is_empty() { @canvas.texts == old @canvas.texts + [caption] }
 
   if caption.is_empty() { return }
 
-  paragraph = captions.wrap(caption, @right - @icons_left())
+  paragraph = captions.wrap(caption, @room())
   top = icons_bottom + caption_gap
   @canvas.add_text(paragraph, Place { x: @icons_left(), y: top })
   @y = max(@y, top + paragraph.height())
+}
+
+// The rest is what the claims are written in.
+
+// The room beside the labels holds a block of the series' icons, each number that's under them,
+// and its rows at any unit that it takes.
+spec fn fits(series: Series, room: Room, taken: Taken?) -> Bool {
+  series.pattern().width_of(1) <= room
+    and part_numbers_fit(series, room)
+    and not (taken is some(other) and overflows(series, room, other.unit))
+}
+
+spec fn has_unit(panel: Panel, series: Series, room: Room, taken: Taken?) -> Bool {
+  if taken is some(other) {
+    panel.unit == other.unit
+  } else {
+    units.is_round(panel.unit) and unit_chosen_by(series, room) == panel.unit
+  }
+}
+
+// The icons that a page should have, in order. The first series has stamp 1, and so on.
+spec fn icons_of_page(arranged: [Panel]) -> [DrawnIcon] {
+  last = arranged.last() else return []
+  icons_of_page(arranged[..arranged.size - 1]) + icons_of_series(last, stamp: arranged.size)
+}
+
+spec fn icons_of_series(panel: Panel, stamp: Int) -> [DrawnIcon] {
+  panel.rows.flat_map(row => icons_of_row(row, stamp, panel.unit)) + icons_of_key(panel, stamp)
+}
+
+spec fn icons_of_row(row: [Figure], stamp: Int, unit: Int) -> [DrawnIcon] {
+  row.map(figure => DrawnIcon { stamp, amount: figure.amount, unit, pieces: figure.pieces })
+}
+
+// Below `bottom`, nothing has been drawn to the right of the labels.
+spec fn Page.is_free_under_icons(self, bottom: Int) -> Bool {
+  bottom >= 0
+    and every area in @canvas.areas { area.bottom <= bottom or area.right <= @icons_left() }
 }

@@ -90,70 +90,6 @@ pub fn arrange(series: Series, width: Room, taken: Taken? = none) -> Panel {
   }
 }
 
-// Splitting a series' rows changes neither its unit, nor any icon's place or amount.
-pub proof fn parts_change_only_colors(split: Series, plain: Series, width: Room, taken: Taken?) {
-  require split.pattern() == plain.pattern() and split.style.lines == plain.style.lines
-  require split.rows.map(row => row.value) == plain.rows.map(row => row.value)
-  claim if arrange(plain, width, taken) returns before
-      and arrange(split, width, taken) returns after {
-    after.unit == before.unit
-      and after.rows.size == before.rows.size
-      and every at, row in before.rows { are_alike(after.rows[at], row) }
-  }
-}
-
-spec fn are_alike(row: [Figure], other: [Figure]) -> Bool {
-  row.size == other.size and every at, figure in row {
-    figure.place == other[at].place and figure.amount == other[at].amount
-  }
-}
-
-// The row has value / unit whole icons, rounded down, and then one for what's left over, if any.
-pub spec fn shows(row: [Figure], value: Int, unit: Unit) -> Bool {
-  row.size == value / unit + Int(value % unit > 0) and every at, figure in row {
-    figure.amount == if at < value / unit { unit } else { value % unit }
-  }
-}
-
-// Each part's ink in the row adds up to its number. The parts come in order and fill each icon.
-pub spec fn is_split_into(row: [Figure], numbers: [Amount]) -> Bool {
-  has_ink_of(row, numbers) and every at, figure in row {
-    is_filled(figure, numbers.size) and (at == 0 or follows(figure, row[at - 1]))
-  }
-}
-
-spec fn has_ink_of(row: [Figure], numbers: [Amount]) -> Bool {
-  every part, number in numbers {
-    row.sum(figure => parts.ink_of(figure.pieces, part)) == number
-  }
-}
-
-// Its pieces are in order, and each has some ink. If the series has parts, they make up its amount.
-spec fn is_filled(figure: Figure, part_count: Int) -> Bool {
-  (part_count == 0 or figure.pieces.sum(piece => piece.amount) == figure.amount)
-    and every at, piece in figure.pieces {
-      piece.amount > 0
-        and piece.part < part_count
-        and (at == 0 or figure.pieces[at - 1].part < piece.part)
-    }
-}
-
-spec fn follows(later: Figure, earlier: Figure) -> Bool {
-  every first in earlier.pieces {
-    every second in later.pieces { first.part <= second.part }
-  }
-}
-
-// Each icon is within the width, and is either right of or below each one before it, with a gap.
-pub spec fn are_placed_apart(row: [Figure], icon: Icon, width: Int) -> Bool {
-  every at, figure in row {
-    0 <= figure.place.x <= width - icon.width and 0 <= figure.place.y and every earlier in 0..at {
-      figure.place.x > row[earlier].place.x + icon.width
-        or figure.place.y > row[earlier].place.y + icon.height
-    }
-  }
-}
-
 fn figures(
   value: Amount,
   numbers: [Amount],
@@ -209,4 +145,70 @@ fn figures(
   prove supply.left() == 0
   prove has_ink_of(row, numbers)
   row
+}
+
+// Splitting a series' rows changes neither its unit, nor any icon's place or amount.
+pub proof fn parts_change_only_colors(split: Series, plain: Series, width: Room, taken: Taken?) {
+  require split.pattern() == plain.pattern() and split.style.lines == plain.style.lines
+  require split.rows.map(row => row.value) == plain.rows.map(row => row.value)
+  claim if arrange(plain, width, taken) returns before
+      and arrange(split, width, taken) returns after {
+    after.unit == before.unit
+      and after.rows.size == before.rows.size
+      and every at, row in before.rows { are_alike(after.rows[at], row) }
+  }
+}
+
+// The rest is what the claims are written in.
+
+// The row has value / unit whole icons, rounded down, and then one for what's left over, if any.
+pub spec fn shows(row: [Figure], value: Int, unit: Unit) -> Bool {
+  row.size == value / unit + Int(value % unit > 0) and every at, figure in row {
+    figure.amount == if at < value / unit { unit } else { value % unit }
+  }
+}
+
+// Each part's ink in the row adds up to its number. The parts come in order and fill each icon.
+pub spec fn is_split_into(row: [Figure], numbers: [Amount]) -> Bool {
+  has_ink_of(row, numbers) and every at, figure in row {
+    is_filled(figure, numbers.size) and (at == 0 or follows(figure, row[at - 1]))
+  }
+}
+
+spec fn has_ink_of(row: [Figure], numbers: [Amount]) -> Bool {
+  every part, number in numbers {
+    row.sum(figure => parts.ink_of(figure.pieces, part)) == number
+  }
+}
+
+// Its pieces are in order, and each has some ink. If the series has parts, they make up its amount.
+spec fn is_filled(figure: Figure, part_count: Int) -> Bool {
+  (part_count == 0 or figure.pieces.sum(piece => piece.amount) == figure.amount)
+    and every at, piece in figure.pieces {
+      piece.amount > 0
+        and piece.part < part_count
+        and (at == 0 or figure.pieces[at - 1].part < piece.part)
+    }
+}
+
+spec fn follows(later: Figure, earlier: Figure) -> Bool {
+  every first in earlier.pieces {
+    every second in later.pieces { first.part <= second.part }
+  }
+}
+
+// Each icon is within the width, and is either right of or below each one before it, with a gap.
+pub spec fn are_placed_apart(row: [Figure], icon: Icon, width: Int) -> Bool {
+  every at, figure in row {
+    0 <= figure.place.x <= width - icon.width and 0 <= figure.place.y and every earlier in 0..at {
+      figure.place.x > row[earlier].place.x + icon.width
+        or figure.place.y > row[earlier].place.y + icon.height
+    }
+  }
+}
+
+spec fn are_alike(row: [Figure], other: [Figure]) -> Bool {
+  row.size == other.size and every at, figure in row {
+    figure.place == other[at].place and figure.amount == other[at].amount
+  }
 }
