@@ -1,6 +1,4 @@
 // What the designer asks for.
-import json { Json }
-import sha256
 import unicode
 import ./amounts { Amount }
 import ./colors { Color }
@@ -12,15 +10,6 @@ pub data Chart {
   note: Text = "",
   width: Measure = 800,
   series: List<Series> = [],
-}
-
-Chart is Json
-
-// A 48-bit hash of all that the chart says. Line numbers are left out, so comments don't change it.
-pub fn Chart.fingerprint(self) -> Int {
-  content = Chart { ..self, series: @series.map(series => series.without_line_numbers()) }
-  hash = sha256.sha256(json.encode(content)).be64(0) else panic("a digest has 32 bytes")
-  Int(hash >> 16)
 }
 
 // Rows that share an icon and a unit. `line` is where it starts in the chart file.
@@ -45,10 +34,6 @@ pub fn Series.grid(self, room: Room) -> Grid {
     message: "a block of these icons is {pattern.block_width()} pixels wide, and doesn't fit: "
       + "lower `size` or `block`, or raise `width`",
   }
-}
-
-fn Series.without_line_numbers(self) -> Series {
-  Series { ..self, line: 0, same_as: @same_as.map(link => SameAs { ..link, line: 0 }) }
 }
 
 // A series' `unit:` line, and the position in the chart of the series whose unit it takes.
@@ -76,10 +61,6 @@ pub type Label = Text where not it.contains("//") and has_colons_only_after_digi
 fn has_colons_only_after_digits(text: Str) -> Bool {
   every at, byte in text.bytes { byte != ':' or (at > 0 and text[at - 1].is_digit()) }
 }
-
-// Defaults are left out of a fingerprint, so that a new field changes only the ids that it must.
-Series is Json { omits_defaults = true }
-Row is Json { omits_defaults = true }
 
 // Something in the chart file that the designer has to mend.
 pub data Mistake { line: Int, message: Text }

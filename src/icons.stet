@@ -1,5 +1,4 @@
 // An icon, scaled to the size at which it's drawn.
-import json { Json }
 import ./grid { Measure }
 import ./ink
 import ./shapes { Point, Ring, Shape }
@@ -28,14 +27,10 @@ pub type Icon {
   pub readonly shapes: List<Shape>,
   pub readonly width: Measure,
   pub readonly height: Measure,
-  fill: Fill,
-  profile: ink.Profile,        // measured in the direction of `fill`
-  joined: List<Ring>? = none,  // the boundary of its shapes, if it has several
+  pub readonly fill: Fill,
+  pub readonly profile: ink.Profile,        // measured in the direction of `fill`
+  pub readonly joined: List<Ring>? = none,  // the boundary of its shapes, if it has several
 }
-
-// This is for a chart's fingerprint. It covers `joined`, so a picture can't take its icon from an
-// older one of the same chart, whose shapes were apart.
-pub Icon is Json { omits_defaults = true }
 
 pub type Problem = no_ink | too_large | stray_hole(shape: Size)
 

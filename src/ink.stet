@@ -2,11 +2,10 @@
 //
 // The icon is sliced at every corner, and wherever two edges cross. Within a slice the edges keep
 // their order, so the ink is a stack of trapezoids, and its thickness changes linearly.
-import json { Json }
 import ./shapes { Point, Ring, Shape }
 
 // A slice of the icon. Its thickness is the total height of its ink.
-data Slice { left: F64, right: F64, left_thickness: F64, right_thickness: F64 }
+pub data Slice { left: F64, right: F64, left_thickness: F64, right_thickness: F64 }
 
 fn Slice.area(self) -> F64 { (@right - @left) * (@left_thickness + @right_thickness) / 2 }
 
@@ -19,9 +18,7 @@ fn Slice.cut(self, area: F64) -> F64 {
   @left + 2 * area / (@left_thickness + thickness_at_cut)
 }
 
-pub type Profile { slices: List<Slice> }
-
-pub Profile is Json  // for a chart's fingerprint
+pub type Profile { pub readonly slices: List<Slice> }
 
 pub fn Profile.area(self) -> F64 { @slices.sum(slice => slice.area()) }
 

@@ -4,6 +4,7 @@ import ./bands { Band }
 import ./canvas { Canvas, DrawnIcon, margin }
 import ./captions { caption_of, check_part_numbers, part_numbers_fit }
 import ./charts { Chart, Row, Series }
+import ./fingerprint
 import ./grid { Place, Room }
 import ./keys { icons_of_key }
 import ./lettering { Font, number_width }
@@ -59,7 +60,7 @@ fn lay_out(chart: Chart) -> Page {
 
   var page = Page { canvas: Canvas(chart.width), label_width: label_width(chart), y: margin }
   taken = series_units.taken_units(chart, page.room())
-  picture = chart.fingerprint()
+  picture = fingerprint.of(chart)
   page.add_paragraph(chart.title, :title)
   for index, series in chart.series {
     invariant page.panels.size == index and page.canvas.icons == icons_of_page(page.panels)

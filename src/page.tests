@@ -36,70 +36,6 @@ test "partial icons in one column each have their own cut" {
   expect attributes(drawn, "clip-path", "clip-path") == ids.map(id => "url(#{id})")
 }
 
-fn ids_in(drawn: Str) -> Set<Text> { Set.of(attributes(drawn, " id=\"", "id")) }
-
-test "triangles that share a web page with houses keep their own icons and cuts" {
-  houses = picture("{homes}Leeds = 2340\nYork = 430")
-  trees = picture("series: Trees\noutline: 50,0 90,80 10,80\nLeeds = 2310\nYork = 490")
-  expect ids_in(houses).intersection(ids_in(trees)).keys() == []
-}
-
-// Even the same cut can't be shared, since a browser ignores a clipping path in a hidden picture.
-test "pictures that differ in any one thing share no id, and link only to their own" {
-  chart = "title: a\nnote: b\n{wedges}counts: c\nLeeds = 925\n{homes}York = 430\n"
-    + "{split_wedges}Bath = 11 + 12 + 77"
-  changes: List<(Text, Text)> = [
-    ("title: a", "title: b"),
-    ("note: b", "note: a"),
-    ("note: b", "note: b\nwidth: 801"),
-    ("Wedges", "Wedge"),
-    ("size: 40", "size: 41"),
-    ("lines: 1", "lines: 2"),
-    ("#123", "#124"),
-    ("counts: c", "counts: d"),
-    ("counts: c", "counts: c\nfill: up"),
-    ("counts: c", "counts: c\nblock: 4"),
-    ("1,0 1,1", "1,0 0.9,1"),
-    ("50,0", "50.001,0"),
-    ("York", "hole: 40,56 60,56 60,80\nYork"),
-    ("Leeds", "Leads"),
-    ("925", "926"),
-    ("430", "430.001"),
-    ("430", "430\nHull = 0"),
-    ("11 + 12", "12 + 11"),
-    ("#200 b", "#201 b"),
-    ("#200 b", "#200 B"),
-    ("Bath", "unit: same as Homes\nBath"),
-    ("Bath", "unit: same as Wedges\nBath"),
-  ]
-
-  var seen = Set<Text>()
-  for text in [chart] + changes.map(((from, to)) => chart.replace(from, to)) {
-    drawn = picture(text)
-    ids = ids_in(drawn)
-    expect seen.intersection(ids).keys() == []
-    seen.add_all(ids)
-
-    links = attributes(drawn, "href=", "xlink:href") + attributes(drawn, "url(", "clip-path")
-    expect Set.of(links.map(link => "{link.trim_prefix("url(").trim_prefix("#").trim_suffix(")")}"))
-      == ids
-  }
-}
-
-test "a picture doesn't take its icon from an older one whose outlines were apart" {
-  drawn = picture("series:\noutline: 12,46 88,46 88,96 12,96\noutline: 0,46 100,46 50,0\na = 1")
-  expect not ids_in(drawn).has("icon-116473218526021-1")
-}
-
-test "a chart gives the same bytes, however its file is laid out" {
-  expect picture("// Homes\n\n{homes}  Leeds=2,340\r\n") == picture("{homes}Leeds = 2340")
-}
-
-test "the place and spacing of a `unit:` line don't change the bytes" {
-  expect picture("{wedges}unit: same as Homes\nYork = 3\n{homes}Leeds = 30")
-    == picture("// Two\n{wedges}York = 3\nunit:same  as  Homes\n{homes}Leeds = 30")
-}
-
 test "a value that comes out even has no partial icon" {
   expect not picture("{wedges}Leeds = 900\nYork = 0").contains("clipPath")
 }
