@@ -15,7 +15,9 @@ pub table Font | size: Int | line_height: Int | is_bold: Bool | color: Str {
 pub fn Font.width(self, text: Str) -> Int {
   claim result >= 0
 
-  thousandths = letters_of(text).sum(letter => advance(letter))
+  var thousandths = 0
+  for letter in unicode.graphemes(text) { thousandths += advance(letter) }
+
   percent = if @is_bold { 110 } else { 100 }
   (thousandths * @size * percent).ceil_div(100_000)
 }

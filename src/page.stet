@@ -139,7 +139,7 @@ fn Page.add_series(edit self, series: Series, taken: Taken?, picture: Int, numbe
   panel = panels.arrange(series, @room(), taken)
   check_part_numbers(series, @room())
   color = if series.parts.is_empty() { series.style.color } else { keys.unit_color }
-  stamp = Stamp { picture, number, icon: series.icon, color, parts: series.parts }
+  stamp = Stamp(picture, number, series.icon, color, series.parts)
 
   @canvas.define(stamp)
   @add_paragraph(series.name, :heading)

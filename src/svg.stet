@@ -40,14 +40,27 @@ pub fn rule(left: Int, right: Int, y: Int) -> Html {
 }
 
 // A series' icon. It's defined once, and each copy is only moved, so they're all the same size.
+pub type Stamp {
+  pub readonly number: Int,
+  pub readonly icon: read Icon,
+  pub readonly color: Color,
+  pub readonly parts: [Part],
+  picture: Int,
+  link: Url,  // leads to its definition
+}
+
 // Every id includes `picture`, the chart's fingerprint, since ids reach across a whole web page.
-pub data Stamp { picture: Int, number: Int, icon: read Icon, color: Color, parts: [Part] }
+pub fn Stamp.new(picture: Int, number: Int, icon: Icon, color: Color, parts: [Part]) -> Stamp {
+  Stamp { number, icon, color, parts, picture, link: "#icon-{picture}-{number}" }
+}
 
 pub fn Stamp.definition(self) -> Html {
   path: Html = "<path d=\"{@icon.rings().map(ring => path_data(ring)).join(" ")}\"/>"
-  "<defs><g id=\"icon-{@picture}-{@number}\" fill-rule=\"evenodd\">\n{path}\n</g></defs>\n"
+  id = @link.trim_prefix("#")
+  "<defs><g id=\"{id}\" fill-rule=\"evenodd\">\n{path}\n</g></defs>\n"
 }
 
+// This spells the link out, since checking a Url for each of a million icons takes 5% longer.
 pub fn Stamp.whole(self, at: Place, color: Str) -> Html {
   """
     <use xlink:href="#icon-{@picture}-{@number}" x="{at.x}" y="{at.y}" fill="{color}"/>
@@ -55,16 +68,14 @@ pub fn Stamp.whole(self, at: Place, color: Str) -> Html {
     """
 }
 
-// No two icons share a place, so the place names the clipping path.
+// No two icons share a place, so the place names the clipping path. An Html takes no text inside
+// `url(…)`, so the link to it has to spell that name out again.
 pub fn Stamp.partial(self, at: Place, color: Str, window: Window) -> Html {
-  """
-    <g transform="translate({at.x} {at.y})">
-      <clipPath id="cut-{@picture}-{at.x}-{at.y}">{rectangle(window)}</clipPath>
-      <use xlink:href="#icon-{@picture}-{@number}" fill="{ghost_color}"/>
-      <use xlink:href="#icon-{@picture}-{@number}" fill="{color}" clip-path="url(#cut-{@picture}-{at.x}-{at.y})"/>
-    </g>
+  ink: Html = """
+      <use xlink:href="{@link}" fill="{color}" clip-path="url(#cut-{@picture}-{at.x}-{at.y})"/>
 
     """
+  @cut_icon(at, clip_path("cut-{@picture}-{at.x}-{at.y}", window), ghost_color, ink)
 }
 
 // One part of a divided icon. Its window runs from the icon's start to where the part ends.
@@ -80,29 +91,32 @@ pub fn Stamp.divided(self, at: Place, layers: [Layer], is_whole: Bool) -> Html {
     (ghost_color, layers)
   }
 
-  var clips: Html = "", copies: Html = ""
+  var clips: Html = "", inks: Html = ""
   for index, layer in reverse cut {
-    clips.add("""
-        <clipPath id="cut-{@picture}-{at.x}-{at.y}-{index}">{rectangle(layer.window)}</clipPath>
-
-      """)
-    copies.add("""
-        <use xlink:href="#icon-{@picture}-{@number}" fill="{layer.color}" clip-path="url(#cut-{@picture}-{at.x}-{at.y}-{index})"/>
+    clips.add(clip_path("cut-{@picture}-{at.x}-{at.y}-{index}", layer.window))
+    inks.add("""
+        <use xlink:href="{@link}" fill="{layer.color}" clip-path="url(#cut-{@picture}-{at.x}-{at.y}-{index})"/>
 
       """)
   }
 
+  @cut_icon(at, clips, ground, inks)
+}
+
+// A whole icon in the color `ground`, under the copies in `inks`, which `clips` cut.
+fn Stamp.cut_icon(self, at: Place, clips: Html, ground: Str, inks: Html) -> Html {
   """
     <g transform="translate({at.x} {at.y})">
-    {clips}  <use xlink:href="#icon-{@picture}-{@number}" fill="{ground}"/>
-    {copies}</g>
+    {clips}  <use xlink:href="{@link}" fill="{ground}"/>
+    {inks}</g>
 
     """
 }
 
-fn rectangle(window: Window) -> Html {
+fn clip_path(id: Str, window: Window) -> Html {
   """
-    <rect x="{pixels(window.x)}" y="{pixels(window.y)}" width="{pixels(window.width)}" height="{pixels(window.height)}"/>
+      <clipPath id="{id}"><rect x="{pixels(window.x)}" y="{pixels(window.y)}" width="{pixels(window.width)}" height="{pixels(window.height)}"/></clipPath>
+
     """
 }
 
