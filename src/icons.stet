@@ -1,4 +1,5 @@
 // An icon, scaled to the size at which it's drawn.
+import ./boundary
 import ./grid { Measure }
 import ./ink
 import ./shapes { Point, Ring, Shape }
@@ -77,7 +78,7 @@ pub fn Icon.rings(self) -> List<Ring> { @joined else @shapes[0].rings() }
 fn join(shapes: [Shape], mean_thickness: F64) -> List<Ring> {
   // An icon can be as thin as a rounding gap, and still has to keep its ink.
   tolerance = min(rounding_gap, mean_thickness / 1000)
-  ink.boundary(shapes, tolerance).map(ring => tidied(ring))
+  boundary.trace_ink(shapes, tolerance).map(ring => tidied(ring))
 }
 
 // Rounds a ring's corners as they'll be written, and leaves out any that repeat.
