@@ -37,38 +37,29 @@ pub type Problem = no_ink | too_large | stray_hole(shape: Size)
 
 // Scales a drawing so that its longer side is `size` pixels.
 pub fn Icon.new(drawing: [Shape], size: Measure, fill: Fill = :right) -> Icon {
-  // A hole that lay far off would set the scale, and so make itself look like a speck.
-  outlines = bounds_of(drawing.map(shape => shape.outline))
-  for index, shape in drawing {
-    if not shape.holes.all(hole => outlines.nearly_holds(hole)) { fail Problem.stray_hole(index) }
-  }
+  check_holes_are_near(drawing)
 
-  bounds = bounds_of(drawing.flat_map(shape => shape.rings()))
-  extent = max(bounds.width, bounds.height)
-  if extent == 0 { fail Problem.no_ink }
-  if not extent.is_finite() { fail Problem.too_large }
-
-  scale = Scale { origin: bounds.top_left, extent, size }
+  scale = Scale(drawing, size)
   shapes = drawing.map(shape => shape.moved(corner => scale.point(corner)))
   least_area = speck * F64(size * size)
-  for index, shape in shapes {
-    if stray_area(shape) > least_area { fail Problem.stray_hole(index) }
-  }
+  check_holes_are_inside(shapes, least_area)
 
-  profile = match fill {
-    :right => ink.measure(shapes)
-    :up => ink.measure(shapes.map(shape => shape.moved(corner => Point {
-      x: -corner.y,
-      y: corner.x,
-    })))
-  }
-
+  profile = profile_of(shapes, fill)
   if profile.area() < least_area { fail Problem.no_ink }
 
-  (width, height) = (scale.side(bounds.width), scale.side(bounds.height))
   joined = if shapes.size > 1 { join(shapes, profile.area() / F64(size)) } else { none }
-  Icon { shapes, width, height, fill, profile, joined }
+  Icon { shapes, width: scale.width(), height: scale.height(), fill, profile, joined }
 }
+
+fn profile_of(shapes: [Shape], fill: Fill) -> ink.Profile {
+  match fill {
+    :right => ink.measure(shapes)
+    :up => ink.measure(shapes.map(shape => shape.moved(corner => turned_clockwise(corner))))
+  }
+}
+
+// A quarter turn, which takes an icon's bottom to its left.
+fn turned_clockwise(point: Point) -> Point { Point { x: -point.y, y: point.x } }
 
 // The rings to fill by the even-odd rule.
 pub fn Icon.rings(self) -> List<Ring> { @joined else @shapes[0].rings() }
@@ -119,26 +110,56 @@ fn bounds_of(rings: [Ring]) -> Bounds {
   Bounds { top_left: low, width: high.x - low.x, height: high.y - low.y }
 }
 
+// The longer side.
+fn Bounds.extent(self) -> F64 { max(@width, @height) }
+
 fn Bounds.nearly_holds(self, ring: Ring) -> Bool {
-  slack = overhang * max(@width, @height)
+  slack = overhang * @extent()
   ring.all(corner => {
     (x, y) = (corner.x - @top_left.x, corner.y - @top_left.y)
     -slack <= x <= @width + slack and -slack <= y <= @height + slack
   })
 }
 
-// Takes `extent` of the drawing's own units to `size` pixels.
-data Scale { origin: Point, extent: F64, size: Measure }
+// Takes a drawing from its own units to pixels, so that the longer side of its bounds is `size`.
+data Scale { bounds: Bounds, size: Measure }
 
-fn Scale.length(self, length: F64) -> F64 { (length / @extent * F64(@size)).round_to(places) }
+fn Scale.new(drawing: [Shape], size: Measure) -> Scale {
+  bounds = bounds_of(drawing.flat_map(shape => shape.rings()))
+  if bounds.extent() == 0 { fail Problem.no_ink }
+  if not bounds.extent().is_finite() { fail Problem.too_large }
+  Scale { bounds, size }
+}
+
+fn Scale.length(self, length: F64) -> F64 {
+  (length / @bounds.extent() * F64(@size)).round_to(places)
+}
+
+fn Scale.point(self, point: Point) -> Point {
+  Point { x: @length(point.x - @bounds.top_left.x), y: @length(point.y - @bounds.top_left.y) }
+}
+
+fn Scale.width(self) -> Measure { @side(@bounds.width) }
+fn Scale.height(self) -> Measure { @side(@bounds.height) }
 
 fn Scale.side(self, length: F64) -> Measure {
   @length(length).ceil().to_int(1, @size)
     else panic("an icon with ink is 1 to `size` pixels across")
 }
 
-fn Scale.point(self, point: Point) -> Point {
-  Point { x: @length(point.x - @origin.x), y: @length(point.y - @origin.y) }
+// This comes before scaling, since a hole that lay far off would set the scale, and so make itself
+// look like a speck.
+fn check_holes_are_near(drawing: [Shape]) {
+  outlines = bounds_of(drawing.map(shape => shape.outline))
+  for index, shape in drawing {
+    if not shape.holes.all(hole => outlines.nearly_holds(hole)) { fail Problem.stray_hole(index) }
+  }
+}
+
+fn check_holes_are_inside(shapes: [Shape], least_area: F64) {
+  for index, shape in shapes {
+    if stray_area(shape) > least_area { fail Problem.stray_hole(index) }
+  }
 }
 
 // The area of holes that lie outside their outline or on one another. The even-odd rule would ink

@@ -1,10 +1,47 @@
 import ./samples { box, ring, solid }
 
+// Scaling
+
 test "an icon's longer side gets the size, wherever it was drawn" {
   icon = Icon([solid(box(-500, 1000, -400, 1300))], 40)
   expect (icon.width, icon.height) == (14, 40)
   expect icon.shapes == [solid(box(0, 0, 13.3333, 40))]
 }
+
+test "a drawing with no ink is refused" {
+  expect Icon([], 40) fails :no_ink
+  expect Icon([solid(box(3, 3, 3, 3))], 40) fails :no_ink
+  expect Icon([solid(ring([(0, 0), (1, 3), (7, 21)]))], 40) fails :no_ink
+  expect Icon([Shape { outline: box(0, 0, 1, 1), holes: [box(0, 0, 1, 1)] }], 40) fails :no_ink
+}
+
+expect Icon([solid(box(-1e308, 0, 1e308, 1))], 40) fails :too_large
+
+test "an area under 1/10,000 of the icon's square counts as none" {
+  expect Icon([solid(box(0, 0, 100, 0.009))], 100) fails :no_ink
+  expect Icon([solid(box(0, 0, 100, 0.011))], 100).height == 1
+
+  // Each hole is 10 wide, and reaches a little below its outline.
+  wall = box(0, 0, 100, 50)
+  expect Icon([Shape { outline: wall, holes: [box(10, 40, 20, 50.09)] }], 100).width == 100
+  expect Icon([Shape { outline: wall, holes: [box(10, 40, 20, 50.11)] }], 100) fails :stray_hole(0)
+}
+
+test "any drawing is refused, or lies in its box and can be cut" (
+  corners: List<(F64, F64)>,
+  size: Measure,
+) {
+  // The chart file's reader refuses coordinates that aren't finite.
+  outline = ring(corners.filter(((x, y)) => x.is_finite() and y.is_finite()))
+  icon = Icon([solid(outline)], size) catch _ { return }
+  for corner in icon.shapes[0].outline {
+    expect 0 <= corner.x <= F64(icon.width) and 0 <= corner.y <= F64(icon.height)
+  }
+
+  expect 0 < icon.window(0.5).width < F64(icon.width)
+}
+
+// Cuts
 
 test "a window shows its share of the ink" {
   wedge = Icon([solid(ring([(0, 0), (1, 0), (1, 1)]))], 40)
@@ -17,12 +54,7 @@ test "an icon can fill from the bottom" {
   expect wedge.window(0.75) == Window { x: 0, y: 20, width: 20, height: 20 }
 }
 
-test "a drawing with no ink is refused" {
-  expect Icon([], 40) fails :no_ink
-  expect Icon([solid(box(3, 3, 3, 3))], 40) fails :no_ink
-  expect Icon([solid(ring([(0, 0), (1, 3), (7, 21)]))], 40) fails :no_ink
-  expect Icon([Shape { outline: box(0, 0, 1, 1), holes: [box(0, 0, 1, 1)] }], 40) fails :no_ink
-}
+// Holes
 
 test "a hole may touch its outline, but not leave it or lie on another hole" {
   wall = box(0, 0, 10, 10)
@@ -31,16 +63,6 @@ test "a hole may touch its outline, but not leave it or lie on another hole" {
 
   holes: List<Ring> = each([box(4, 5, 6, 11)], [door, box(5, 4, 8, 6)])
   expect Icon([solid(wall), Shape { outline: wall, holes }], 40) fails :stray_hole(1)
-}
-
-test "an area under 1/10,000 of the icon's square counts as none" {
-  expect Icon([solid(box(0, 0, 100, 0.009))], 100) fails :no_ink
-  expect Icon([solid(box(0, 0, 100, 0.011))], 100).height == 1
-
-  // Each hole is 10 wide, and reaches a little below its outline.
-  wall = box(0, 0, 100, 50)
-  expect Icon([Shape { outline: wall, holes: [box(10, 40, 20, 50.09)] }], 100).width == 100
-  expect Icon([Shape { outline: wall, holes: [box(10, 40, 20, 50.11)] }], 100) fails :stray_hole(0)
 }
 
 type Offset = Int where -5000 <= it <= 5000
@@ -63,21 +85,7 @@ test "a hole is cut out or refused, and never shrinks its icon" (x: Offset, y: O
   expect outline[2].x - outline[0].x >= 98
 }
 
-expect Icon([solid(box(-1e308, 0, 1e308, 1))], 40) fails :too_large
-
-test "any drawing is refused, or lies in its box and can be cut" (
-  corners: List<(F64, F64)>,
-  size: Measure,
-) {
-  // The chart file's reader refuses coordinates that aren't finite.
-  outline = ring(corners.filter(((x, y)) => x.is_finite() and y.is_finite()))
-  icon = Icon([solid(outline)], size) catch _ { return }
-  for corner in icon.shapes[0].outline {
-    expect 0 <= corner.x <= F64(icon.width) and 0 <= corner.y <= F64(icon.height)
-  }
-
-  expect 0 < icon.window(0.5).width < F64(icon.width)
-}
+// Joining outlines
 
 test "a wall and a roof are drawn as one house, whichever way their corners run" {
   (wall, roof) = (box(12, 46, 88, 96), ring([(0, 46), (100, 46), (50, 0)]))
