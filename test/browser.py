@@ -10,14 +10,10 @@ import sys
 import zlib
 from pathlib import Path
 
+from program import draw
+
 CHROMIUM = shutil.which("chromium") or shutil.which("chromium-browser")
 HOUSE = "outline: 50,0 100,46 88,46 88,96 12,96 12,46 0,46\n"
-
-
-def draw(chart):
-    run = subprocess.run([os.environ["PROGRAM"]], input=chart.encode(), stdout=subprocess.PIPE)
-    assert run.returncode == 0, chart
-    return run.stdout.decode()
 
 
 def unfilter(kind, line, above):

@@ -1,14 +1,14 @@
 #!/usr/bin/env python3
 """Draws random charts with the built program, and checks each rule on the SVG, as a reader would."""
 import math
-import os
 import random
 import re
-import subprocess
 import xml.etree.ElementTree as xml
 from collections import namedtuple
 from decimal import Decimal
 from fractions import Fraction
+
+from program import draw, refusal
 
 SVG = "{http://www.w3.org/2000/svg}"
 HREF = "{http://www.w3.org/1999/xlink}href"
@@ -416,16 +416,9 @@ def check_boxes(boxes, page_width, page_height):
         beside.append((x, x + width, y + height))
 
 
-def draw(chart):
-    source = chart_file(chart).encode()
-    return subprocess.run([os.environ["PROGRAM"]], input=source, capture_output=True)
-
-
 def check(chart):
     """Returns the sections of its picture."""
-    drawn = draw(chart)
-    assert drawn.returncode == 0, drawn.stderr
-    root = xml.fromstring(drawn.stdout)
+    root = xml.fromstring(draw(chart_file(chart)))
     assert root.get("font-family") == "Helvetica, Arial, sans-serif", "ADVANCES is for this font"
     title, sections, note, boxes = read_page(root)
     check_says(title, chart.title)
@@ -468,9 +461,7 @@ def check_split(chart, unsplit):
     starts = [at + 1 for at, line in enumerate(chart_file(chart).split("\n")) if "series:" in line]
     for series, section, line in zip(chart.series, unsplit, starts):
         if has_wide_number(series, section, chart.width - MARGIN):
-            refused = draw(chart)
-            assert refused.returncode == 1 and not refused.stdout
-            assert re.match(f"figures: line {line}: .* too wide", refused.stderr.decode())
+            assert re.match(f"figures: line {line}: .* too wide", refusal(chart_file(chart)))
             return
 
     assert list(map(layout_of, check(chart))) == list(map(layout_of, unsplit)), "only colors change"
@@ -493,9 +484,7 @@ def check_sharing(chart):
     for (series, section), line in zip(takers, lines, strict=True):
         needed = max(row.value for row in series.rows) / own[series.same_as]
         if needed and needed > capacity_of(series, section, chart.width - MARGIN):
-            refused = draw(chart)
-            assert refused.returncode == 1 and not refused.stdout
-            assert re.match(f"figures: line {line}: .* doesn't fit on", refused.stderr.decode())
+            assert re.match(f"figures: line {line}: .* doesn't fit on", refusal(chart_file(chart)))
             return None
 
     sections = check(chart)
