@@ -3,257 +3,13 @@
 import math
 import random
 import re
-import xml.etree.ElementTree as xml
-from collections import namedtuple
 from decimal import Decimal
 from fractions import Fraction
 
+from ink import corners_of, extent, ink_in
 from program import draw, refusal
-
-SVG = "{http://www.w3.org/2000/svg}"
-HREF = "{http://www.w3.org/1999/xlink}href"
-MARGIN = 32
-
-# Helvetica's widths, in thousandths of the font's size, for the letters in WORDS and in numbers.
-WORDS = ["Wood", "mown", "illicit", "<&>", "Mammoth", "Woodmillwoodmillwoodmillwoodmill"]
-ADVANCES = {
-    **dict.fromkeys("0123456789adhno", 556),
-    **dict.fromkeys(" ,.:t·", 278),
-    **dict.fromkeys("=<>", 584),
-    **{"i": 222, "l": 222, "c": 500, "&": 667, "w": 722, "m": 833, "M": 833, "W": 944},
-}
-
-# What the designer asks for. A drawing is a list of shapes, each an outline and then its holes.
-Chart = namedtuple("Chart", "width title note series")
-Series = namedtuple("Series", "name counts color block lines size fill drawing rows parts same_as")
-Row = namedtuple("Row", "label value numbers")
-Part = namedtuple("Part", "name color")
-
-# What's on the page. An icon's layers go from the top down, and have no window if they're uncut.
-Icon = namedtuple("Icon", "x y shapes layers")
-Layer = namedtuple("Layer", "color window")
-Text = namedtuple("Text", "words size box")
-Group = namedtuple("Group", "icons texts caption")  # a row, or an entry of the key
-Section = namedtuple("Section", "heading rows key")
-
-
-def random_words(rng):
-    return " ".join(rng.choices(WORDS, k=rng.choice([0, 1, 1, 2, 12])))
-
-
-def random_color(rng):
-    """Any color but a pale one, which is refused."""
-    color = rng.randrange(1 << 24).to_bytes(3, "big")
-    return f"#{color.hex()}" if min(color) < 0xD0 else random_color(rng)
-
-
-def random_series(rng):
-    def scribble(low, high, count):
-        return [(rng.uniform(low, high), rng.uniform(low, high)) for _ in range(count)]
-
-    places = rng.choice([0, 0, 1, 3])
-    most = 10 ** rng.randint(1, 14)
-    frame = [[(20, 20), (70, 20), (70, 70), (20, 70)], scribble(21, 69, 4)]
-    values = [Decimal(rng.randint(0, most)).scaleb(-places) for _ in range(rng.randint(1, 4))]
-    return Series(
-        name=random_words(rng),
-        counts=random_words(rng),
-        color=random_color(rng),
-        block=rng.choice([1, 4, 5, 10]),
-        lines=rng.randint(1, 4),
-        size=rng.randint(8, 50),
-        fill=rng.choice(["right", "up"]),
-        drawing=[frame] + [[scribble(-20, 120, 6)] for _ in range(rng.randint(0, 3))],
-        rows=[Row(random_words(rng), value, []) for value in values],
-        parts=[],
-        same_as=None,
-    )
-
-
-def random_chart(rng):
-    return random_page(rng, [random_series(rng) for _ in range(rng.randint(1, 3))])
-
-
-def random_page(rng, all_series):
-    # A narrow page has little more than its margins, a block, and the widest label or value.
-    taken = 84 + max(series.block * (series.size * 9 // 8 + 1) for series in all_series)
-    digits = max(len(f"{row.value:,f}") for series in all_series for row in series.rows)
-    narrow = max(taken * 5 // 4, taken + 7 * digits) + rng.randint(1, 40)
-    width = rng.choice([narrow, rng.randint(850, 1500)])
-    return Chart(width, random_words(rng), random_words(rng), all_series)
-
-
-def split_series(rng, series):
-    """The same totals in parts. Some are 0, some are slivers, and some end on a round number."""
-    count = rng.choice([2, 2, 3, 7])
-    parts = [Part(f"{random_words(rng)} {at}", random_color(rng)) for at in range(count)]
-
-    def split_row(row):
-        ends = [Decimal(0)]
-        for _ in parts[1:]:
-            step = (row.value - ends[-1]) * rng.choice([0, 1, 2, 30, 50, 100]) / 100
-            place = Decimal(1).scaleb(rng.choice([-4, row.value.adjusted() - 1]))
-            ends.append(ends[-1] + step // place * place)
-        ends.append(row.value)
-        return row._replace(numbers=[end - start for start, end in zip(ends, ends[1:])])
-
-    return series._replace(color="#55524d", parts=parts, rows=list(map(split_row, series.rows)))
-
-
-def sharing_chart(rng):
-    """One or two series name another, above or below them, and have values near its longest row."""
-    named = random_series(rng)._replace(name="Wood 2025")
-    most = max(row.value for row in named.rows)
-    all_series = [named, random_series(rng)]
-    for _ in range(rng.randint(1, 2)):
-        series = random_series(rng)
-        place = Decimal(1).scaleb(rng.choice([-1, 0, most.adjusted()]))
-        values = [most * rng.randint(0, 100) / 100 // place * place for _ in series.rows]
-        rows = [row._replace(value=value) for row, value in zip(series.rows, values)]
-        all_series.append(series._replace(rows=rows, same_as=named.name))
-    rng.shuffle(all_series)
-    return random_page(rng, all_series)
-
-
-def chart_file(chart):
-    lines = [f"width: {chart.width}", f"title: {chart.title}", f"note: {chart.note}"]
-    for series in chart.series:
-        lines.append(f"series: {series.name}")
-        for setting in ("counts", "block", "lines", "size", "fill"):
-            lines.append(f"{setting}: {getattr(series, setting)}")
-        if series.same_as:
-            lines.append(f"unit: same as {series.same_as}")
-        parts = [f"part: {color} {name}" for name, color in series.parts]
-        lines += parts or [f"color: {series.color}"]
-        for shape in series.drawing:
-            for index, ring in enumerate(shape):
-                corners = " ".join(f"{x},{y}" for x, y in ring)
-                lines.append(f"{'hole' if index else 'outline'}: {corners}")
-        for label, value, numbers in series.rows:
-            lines.append(f"{label} = " + " + ".join(f"{number:f}" for number in numbers or [value]))
-    return "\n".join(lines)
-
-
-def inked_along(shapes, y):
-    """The stretches of a horizontal line that are inked, by the even-odd rule in each shape."""
-    stretches, reached = [], -math.inf
-    for rings in shapes:
-        hits = sorted(
-            x1 + (x2 - x1) * (y - y1) / (y2 - y1)
-            for ring in rings
-            for (x1, y1), (x2, y2) in zip(ring, ring[1:] + ring[:1])
-            if (y1 < y) != (y2 < y)
-        )
-        stretches += zip(hits[::2], hits[1::2])
-    for start, end in sorted(stretches):
-        if end > reached:
-            yield max(start, reached), end
-            reached = end
-
-
-def ink_in(shapes, left, top, width, height):
-    """The inked area in a rectangle, by horizontal scan lines."""
-    steps = 400
-    return sum(
-        max(min(end, left + width) - max(start, left), 0) * height / steps
-        for step in range(steps)
-        for start, end in inked_along(shapes, top + height * (step + 0.5) / steps)
-    )
-
-
-def corners_of(shapes):
-    return [corner for rings in shapes for ring in rings for corner in ring]
-
-
-def extent(shapes):
-    corners = corners_of(shapes)
-    return max(x for x, _ in corners), max(y for _, y in corners)
-
-
-def read_shapes(definition):
-    assert definition.get("fill-rule") == "evenodd"
-    return [
-        [
-            [(float(x), float(y)) for x, y in re.findall(r"([\d.]+),([\d.]+)", ring)]
-            for ring in path.get("d").split("Z")[:-1]
-        ]
-        for path in definition
-    ]
-
-
-def read_icon(part, shapes_by_id, clips_by_id):
-    """Follows an icon's links by their ids, as a viewer does."""
-    if part.tag == f"{SVG}use":
-        assert set(part.attrib) == {HREF, "x", "y", "fill"}, "an icon is only moved"
-        x, y, ground, inks = part.get("x"), part.get("y"), part, []
-    else:
-        x, y = re.fullmatch(r"translate\((\d+) (\d+)\)", part.get("transform")).groups()
-        ground, *inks = (child for child in part if child.tag != f"{SVG}clipPath")
-        assert set(ground.attrib) == {HREF, "fill"}, "an icon is only moved"
-
-    layers = [Layer(ground.get("fill"), None)]
-    for ink in inks:
-        assert set(ink.attrib) == {HREF, "fill", "clip-path"}, "an icon is only moved and cut"
-        assert ink.get(HREF) == ground.get(HREF), "its layers are all one drawing"
-        [clip] = clips_by_id[re.fullmatch(r"url\(#(.+)\)", ink.get("clip-path")).group(1)]
-        window = [float(clip.get(name)) for name in ("x", "y", "width", "height")]
-        layers.insert(0, Layer(ink.get("fill"), window))
-    return Icon(int(x), int(y), shapes_by_id[ground.get(HREF)], layers)
-
-
-def read_text(part):
-    """A line's box runs from the top of its tall letters to the bottom of its tails."""
-    assert set(part.attrib) == {"x", "y", "font-size", "font-weight", "fill"}, "nothing widens it"
-    x, baseline, size = (int(part.get(name)) for name in ("x", "y", "font-size"))
-    width = sum(ADVANCES[letter] for letter in part.text) * size / 1000
-    if part.get("font-weight") == "bold":
-        width *= 1.1
-    return Text(part.text, size, (x, baseline - 0.75 * size, width, size))
-
-
-def read_page(root):
-    """Returns the title's lines, a section for each series, the note's lines, and every box."""
-    ids = [part.get("id") for part in root.iter() if "id" in part.attrib]
-    assert len(ids) == len(set(ids)), "an id names one thing"
-    shapes = {f"#{icon.get('id')}": read_shapes(icon) for icon in root.findall(f"{SVG}defs/{SVG}g")}
-    clips = {clip.get("id"): clip for clip in root.iter(f"{SVG}clipPath")}
-
-    # A row ends with its value, and then any caption, which is right of the labels. The key starts
-    # with a rule, and each of its entries with an icon.
-    title, sections, note, boxes = [], [], [], []
-    row, in_key = Group([], [], []), False
-    for part in root[1:]:
-        if part.tag == f"{SVG}defs":
-            sections.append(Section([], [], []))
-            in_key = False
-        elif part.tag == f"{SVG}rect":
-            assert row == Group([], [], []), "every row has a value"
-            boxes.append(tuple(int(part.get(name)) for name in ("x", "y", "width", "height")))
-            in_key = True
-        elif part.tag == f"{SVG}text":
-            text = read_text(part)
-            boxes.append(text.box)
-            if text.size == 28:
-                title.append(text)
-            elif text.size == 18:
-                sections[-1].heading.append(text)
-            elif in_key:
-                (note if text.size == 12 else sections[-1].key[-1].texts).append(text)
-            elif text.size == 12 and text.box[0] > MARGIN:
-                sections[-1].rows[-1].caption.append(text)
-            else:
-                row.texts.append(text)
-                if text.size == 12:
-                    sections[-1].rows.append(row)
-                    row = Group([], [], [])
-        else:
-            icon = read_icon(part, shapes, clips)
-            boxes.append((icon.x, icon.y, *extent(icon.shapes)))
-            if in_key:
-                sections[-1].key.append(Group([icon], [], []))
-            else:
-                row.icons.append(icon)
-    return title, sections, note, boxes
+from random_charts import chart_file, random_chart, sharing_chart, split_some
+from svg_reader import MARGIN, read_page
 
 
 def letters(texts):
@@ -418,19 +174,15 @@ def check_boxes(boxes, page_width, page_height):
 
 def check(chart):
     """Returns the sections of its picture."""
-    root = xml.fromstring(draw(chart_file(chart)))
-    assert root.get("font-family") == "Helvetica, Arial, sans-serif", "ADVANCES is for this font"
-    title, sections, note, boxes = read_page(root)
-    check_says(title, chart.title)
-    check_says(note, chart.note)
-    for series, section in zip(chart.series, sections, strict=True):
+    page = read_page(draw(chart_file(chart)))
+    check_says(page.title, chart.title)
+    check_says(page.note, chart.note)
+    for series, section in zip(chart.series, page.sections, strict=True):
         check_series(series, section, chart.width - MARGIN)
 
-    height = int(root.get("height"))
-    assert root.get("width") == str(chart.width)
-    assert root.get("viewBox") == f"0 0 {chart.width} {height}", "the whole page is in view"
-    check_boxes(boxes, chart.width, height)
-    return sections
+    assert page.width == chart.width, "the page has the width that was asked for"
+    check_boxes(page.boxes, page.width, page.height)
+    return page.sections
 
 
 def layout_of(section):
@@ -496,32 +248,22 @@ def check_sharing(chart):
     return sections
 
 
-def split_some(rng, chart):
-    mixed = [rng.choice([series] + 3 * [split_series(rng, series)]) for series in chart.series]
-    return chart._replace(series=mixed)
+def check_many(count, make_chart, check_unsplit):
+    """Checks each chart, and then again with some of its series split. Returns how many were drawn."""
+    drawn_count = 0
+    for seed in range(count):
+        rng = random.Random(seed)
+        chart = make_chart(rng)
+        try:
+            if sections := check_unsplit(chart):
+                drawn_count += 1
+                chart = split_some(rng, chart)
+                check_split(chart, sections)
+        except Exception:
+            print(chart_file(chart))
+            raise
+    return drawn_count
 
 
-for seed in range(150):
-    rng = random.Random(seed)
-    chart = random_chart(rng)
-    try:
-        sections = check(chart)
-        chart = split_some(rng, chart)
-        check_split(chart, sections)
-    except Exception:
-        print(chart_file(chart))
-        raise
-
-drawn_count = 0
-for seed in range(40):
-    rng = random.Random(seed)
-    chart = sharing_chart(rng)
-    try:
-        if sections := check_sharing(chart):
-            drawn_count += 1
-            chart = split_some(rng, chart)
-            check_split(chart, sections)
-    except Exception:
-        print(chart_file(chart))
-        raise
-assert 10 <= drawn_count <= 30, "many are drawn, and many are refused"
+assert check_many(150, random_chart, check) == 150, "they're all drawn"
+assert 10 <= check_many(40, sharing_chart, check_sharing) <= 30, "many are drawn, and many refused"
