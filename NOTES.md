@@ -35,7 +35,6 @@
 - The key's number is never broken across lines. Beside a very wide icon, it may run into the right margin.
 
 ### Shared units and parts
-- A series that's named by another chooses its unit for its own rows, in the room that the labels and values of every series leave.
 - `same as` is in small letters, with any spacing. A series with no heading can't be named. Series may share a heading that no `unit:` line names.
 - Only parts' colors are shared between series. A series' own `color` stays in the palette for the parts of those that share its unit.
 - A `color:` above a series' parts is reported at the first `part:`. A part that's left without a color is reported only once the whole file has been read, and its `unit:` lines are right.

@@ -1,10 +1,20 @@
-import ./pictures { attributes, picture }
+import ./pictures { attributes, key_text, paint_in, picture }
 import ./samples { wedges }
 
 // The narrowest page that leaves its icons this much room, beside a row with this value and no
 // label.
 pub fn page_width(value: Str, room: Int) -> Int {
   2 * margin + Font.small.width(value) + label_gap + room
+}
+
+const first_chart: Str = embed "../examples/homes.chart"
+
+test "the README's first chart holds what the README says" {
+  drawn = picture(first_chart)
+  icons = paint_in(drawn, "width").map(icon => if icon == "#c8452d" { "whole" } else { "cut" })
+  expect icons.chunks_by(icon => icon).map(run => "{run.size} {run[0]}")
+    == ["23 whole", "1 cut", "4 whole", "1 cut", "1 whole", "1 cut"]  // The last two are the key.
+  expect key_text(drawn) == ["= 100 homes", "= 50 homes"]
 }
 
 test "the title, names, values and note are written, and escaped" {
